@@ -1,0 +1,91 @@
+// A farmer's one turn of the day, and the hours at which its water passes each reach.
+//
+// Hours are counted from dawn, when the sluice can first let water go. Water that's let go in hour
+// 0 passes the first reach in hour 0 and the second in hour 1, and a gate at the foot of that
+// second reach takes it in hour 2.
+
+pub type Hours = Int where 0 <= it <= 24
+
+// Water is counted in measures, and a flow is so many measures an hour.
+pub type Measures = Int where 1 <= it <= 99
+
+// The route lists the reaches from the sluice down to the farmer's gate.
+pub data Farmer { name: Text, share: Measures, route: List<Size> }
+
+// An unbroken stretch of hours for which a gate stands open, at a steady flow.
+pub data Turn { start: Hours, hours: Hours, flow: Measures }
+
+pub type Refusal = too_early | too_late | uneven
+
+// The first hour in which the gate is shut again.
+pub fn Turn.end(self) -> Int { @start + @hours }
+
+pub fn Turn.covers(self, hour: Int) -> Bool { @start <= hour < @end() }
+
+pub fn Turn.flow_at(self, hour: Int) -> Int {
+  if @covers(hour) { @flow } else { 0 }
+}
+
+// How many hours water takes to come from the sluice, which is also the gate's first possible hour.
+pub fn Farmer.distance(self) -> Int { @route.size }
+
+// How many hours after passing a reach the water comes to this gate, if it comes that way at all.
+pub fn Farmer.delay_from(self, reach: Size) -> Int? { @distance() - (try @route.find(reach)) }
+
+// How much of this farmer's water is in a reach during an hour.
+pub fn Farmer.flow_through(self, turn: Turn, reach: Size, hour: Int) -> Int {
+  delay = @delay_from(reach) else return 0
+  turn.flow_at(hour + delay)
+}
+
+// Whether a turn gives exactly the farmer's share, between the first water's arrival and dusk.
+pub fn Farmer.may_take(self, turn: Turn, day: Hours) -> Bool {
+  turn.hours > 0
+    and turn.flow * turn.hours == @share
+    and turn.start >= @distance()
+    and turn.end() <= day
+}
+
+// The turn that spreads the farmer's share over the given hours.
+pub fn Farmer.turn(self, start: Int, hours: Int, day: Hours) -> Turn fails Refusal {
+  claim if succeeds {
+    @may_take(result, day) and result.start == start and result.hours == hours
+  }
+
+  claim every turn: Turn {
+    if turn.start == start and turn.hours == hours and @may_take(turn, day) { succeeds }
+  }
+
+  if start < @distance() { fail Refusal.too_early }
+  if hours > day - start { fail Refusal.too_late }
+  if hours <= 0 or @share % hours != 0 { fail Refusal.uneven }
+  Turn { start, hours, flow: @share / hours }
+}
+
+pub fn Farmer.possible_turns(self, day: Hours) -> List<Turn> {
+  claim every turn in result { @may_take(turn, day) }
+  claim every turn: Turn {
+    if @may_take(turn, day) { result.has(turn) }
+  }
+
+  var turns = List<Turn>()
+  for hours in 1..=day {
+    invariant every turn: Turn {
+      if @may_take(turn, day) and turn.hours < hours { turns.has(turn) }
+    }
+
+    if @share % hours != 0 { continue }
+    for start in @distance()..=day - hours {
+      invariant every turn: Turn {
+        if @may_take(turn, day)
+            and (turn.hours < hours or (turn.hours == hours and turn.start < start)) {
+          turns.has(turn)
+        }
+      }
+
+      turns.push(Turn { start, hours, flow: @share / hours })
+    }
+  }
+
+  turns
+}
