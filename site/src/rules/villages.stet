@@ -1,0 +1,89 @@
+// What a whole day's turns put into each reach, and when that counts as the right schedule.
+import ./turns { Farmer, Hours, Turn }
+
+// A reach is known by its position in `capacities`.
+pub data Village { day: Hours, capacities: List<Int>, farmers: List<Farmer> }
+
+// Each farmer's turn, in the village's order, or none for a gate that hasn't been filled in.
+pub type Schedule = List<Turn?>
+
+// One reach during one hour.
+pub data Spot { reach: Size, hour: Int }
+
+pub data Reading { spot: Spot, flow: Int }
+
+// How much water each farmer has at a spot.
+pub fn Village.flows(self, schedule: [Turn?], spot: Spot) -> List<Int> {
+  List.filled_by(@farmers.size, gate => {
+    some(some(turn)) = schedule.get(gate) else return 0
+    @farmers[gate].flow_through(turn, spot.reach, spot.hour)
+  })
+}
+
+pub fn Village.load(self, schedule: [Turn?], spot: Spot) -> Int { @flows(schedule, spot).sum() }
+
+pub fn Village.has_spot(self, spot: Spot) -> Bool {
+  spot.reach < @capacities.size and 0 <= spot.hour < @day
+}
+
+// Every spot of the day, earliest first.
+pub fn Village.spots(self) -> List<Spot> {
+  claim every spot: Spot { result.has(spot) == @has_spot(spot) }
+
+  var spots = List<Spot>()
+  for hour in 0..@day {
+    for reach in 0..@capacities.size { spots.push(Spot { reach, hour }) }
+  }
+
+  spots
+}
+
+// The spots at which a reach carries more than it can, earliest first.
+pub fn Village.clashes(self, schedule: [Turn?]) -> List<Spot> {
+  claim every spot: Spot {
+    result.has(spot) == (@has_spot(spot) and @load(schedule, spot) > @capacities[spot.reach])
+  }
+
+  @spots().filter(spot => @load(schedule, spot) > @capacities[spot.reach])
+}
+
+pub fn Village.waters_everyone(self, schedule: [Turn?]) -> Bool {
+  if schedule.size != @farmers.size { return false }
+  for gate, farmer in @farmers {
+    turn = schedule[gate] else return false
+    if not farmer.may_take(turn, @day) { return false }
+  }
+
+  true
+}
+
+pub fn Village.is_solved_by(self, schedule: [Turn?], readings: [Reading]) -> Bool {
+  // Nobody is left short, and nobody gets more than their share.
+  claim if result {
+    every gate, farmer in @farmers {
+      schedule[gate] is some(turn) and turn.flow * turn.hours == farmer.share
+    }
+  }
+
+  // No reach spills.
+  claim if result {
+    every spot: Spot {
+      if @has_spot(spot) { @load(schedule, spot) <= @capacities[spot.reach] }
+    }
+  }
+
+  claim if result {
+    every reading in readings { @load(schedule, reading.spot) == reading.flow }
+  }
+
+  @waters_everyone(schedule)
+    and @clashes(schedule).is_empty()
+    and readings.all(reading => @load(schedule, reading.spot) == reading.flow)
+}
+
+// A clash can't hide before dawn or after dusk, where `clashes` doesn't look.
+pub proof fn canal_is_dry_at_night(farmer: Farmer, turn: Turn, day: Hours, reach: Size, hour: i32) {
+  claim if farmer.may_take(turn, day) and not (0 <= hour < day) {
+    farmer.flow_through(turn, reach, hour) == 0
+  }
+}
