@@ -8,22 +8,34 @@ pub data Village { day: Hours, capacities: List<Int>, farmers: List<Farmer> }
 pub type Schedule = List<Turn?>
 
 // One reach during one hour.
-pub data Spot { reach: Size, hour: Int }
+pub data Spot { reach: Size, hour: Hours }
 
 pub data Reading { spot: Spot, flow: Int }
 
-// How much water each farmer has at a spot.
-pub fn Village.flows(self, schedule: [Turn?], spot: Spot) -> List<Int> {
-  List.filled_by(@farmers.size, gate => {
-    some(some(turn)) = schedule.get(gate) else return 0
-    @farmers[gate].flow_through(turn, spot.reach, spot.hour)
-  })
+// How much of the water at a spot is on its way to one gate.
+pub fn Village.flow_to(self, gate: Size, schedule: [Turn?], spot: Spot) -> Int {
+  proved require gate < @farmers.size
+  claim never panics
+
+  some(some(turn)) = schedule.get(gate) else return 0
+  @farmers[gate].flow_through(turn, spot.reach, spot.hour)
 }
 
-pub fn Village.load(self, schedule: [Turn?], spot: Spot) -> Int { @flows(schedule, spot).sum() }
+pub fn Village.flows(self, schedule: [Turn?], spot: Spot) -> List<Int> {
+  claim never panics
+  claim every flow in result { 0 <= flow <= 99 }
+
+  List.filled_by(@farmers.size, gate => @flow_to(gate, schedule, spot))
+}
+
+pub fn Village.load(self, schedule: [Turn?], spot: Spot) -> Int {
+  claim never panics
+
+  @flows(schedule, spot).sum()
+}
 
 pub fn Village.has_spot(self, spot: Spot) -> Bool {
-  spot.reach < @capacities.size and 0 <= spot.hour < @day
+  spot.reach < @capacities.size and spot.hour < @day
 }
 
 // Every spot of the day, earliest first.
