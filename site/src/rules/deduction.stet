@@ -24,6 +24,20 @@ spec fn agrees(village: Village, schedule: [Turn?], clues: [Clue]) -> Bool {
   every clue in clues { clue.allows(village.load(schedule, clue.spot)) }
 }
 
+// No schedule that agrees with the clues has been struck out.
+spec fn keeps_solutions(
+  village: Village,
+  clues: [Clue],
+  earlier: [List<Turn>],
+  later: [List<Turn>],
+) -> Bool {
+  later.size == earlier.size and every schedule: Schedule {
+    if is_among(schedule, earlier) and agrees(village, schedule, clues) {
+      is_among(schedule, later)
+    }
+  }
+}
+
 pub fn all_options(village: Village) -> Options {
   village.farmers.map(farmer => farmer.possible_turns(village.day))
 }
@@ -82,7 +96,7 @@ fn loads_without(gate: Size, village: Village, options: Options, spot: Spot) -> 
     invariant every schedule: Schedule {
       if is_among(schedule, options) {
         own = if gate < other { village.flow_to(gate, schedule, spot) } else { 0 }
-        loads.has(village.flows(schedule, spot)[..other].sum() - own)
+        loads.has(village.load_for(other, schedule, spot) - own)
       }
     }
 
@@ -120,18 +134,19 @@ pub fn strike_out(village: Village, edit options: Options, step: Step) -> Bool {
 // Goes over the clues until they strike nothing more out, and returns the steps that did something.
 pub fn deduce(village: Village, clues: [Clue], edit options: Options) -> List<Step> {
   require options.size == village.farmers.size
-  claim options.size == old options.size
-  claim every schedule: Schedule {
-    if is_among(schedule, old options) and agrees(village, schedule, clues) {
-      is_among(schedule, options)
-    }
-  }
+  claim keeps_solutions(village, clues, old options, options)
 
   var steps = List<Step>()
   loop {
+    invariant keeps_solutions(village, clues, old options, options)
+
     count = steps.size
     for clue in clues {
+      invariant keeps_solutions(village, clues, old options, options)
+
       for gate, farmer in village.farmers {
+        invariant keeps_solutions(village, clues, old options, options)
+
         if options[gate].size <= 1 or not farmer.route.has(clue.spot.reach) { continue }
         step = Step { clue, gate }
         if strike_out(village, edit options, step) { steps.push(step) }

@@ -16,22 +16,31 @@ pub data Reading { spot: Spot, flow: Int }
 pub fn Village.flow_to(self, gate: Size, schedule: [Turn?], spot: Spot) -> Int {
   proved require gate < @farmers.size
   claim never panics
+  claim terminates
 
   some(some(turn)) = schedule.get(gate) else return 0
   @farmers[gate].flow_through(turn, spot.reach, spot.hour)
 }
 
-pub fn Village.flows(self, schedule: [Turn?], spot: Spot) -> List<Int> {
-  claim never panics
-  claim every flow in result { 0 <= flow <= 99 }
-
-  List.filled_by(@farmers.size, gate => @flow_to(gate, schedule, spot))
+// How much of the water at a spot is on its way to the first so many gates.
+pub spec fn Village.load_for(self, gates: Size, schedule: [Turn?], spot: Spot) -> Int {
+  if gates == 0 or gates > @farmers.size { return 0 }
+  @load_for(gates - 1, schedule, spot) + @flow_to(gates - 1, schedule, spot)
 }
 
 pub fn Village.load(self, schedule: [Turn?], spot: Spot) -> Int {
   claim never panics
+  claim terminates
+  claim result == @load_for(@farmers.size, schedule, spot)
 
-  @flows(schedule, spot).sum()
+  var total = 0
+  for gate in 0..@farmers.size {
+    invariant total == @load_for(gate, schedule, spot) and 0 <= total <= gate * 99
+
+    total += @flow_to(gate, schedule, spot)
+  }
+
+  total
 }
 
 pub fn Village.has_spot(self, spot: Spot) -> Bool {

@@ -3,7 +3,7 @@ import ./samples { fork, fork_answer, reading, turn }
 test "gates that are never open together can still clash upstream" {
   schedule: Schedule = [turn(2, 2, 3), turn(4, 2, 2)]
   expect fork.clashes(schedule) == [Spot { reach: 0, hour: 1 }]
-  expect fork.flows(schedule, Spot { reach: 0, hour: 1 }) == [3, 2]
+  expect fork.load(schedule, Spot { reach: 0, hour: 1 }) == 5
 }
 
 test "gates that are open together need not clash" {
