@@ -78,7 +78,7 @@ fn settle(land: Land, level: Level, edit rng: Rng) -> (Village, Schedule)? {
     farmer = Farmer { name: names[gate], share: hours * flow, route: plot.route }
     village.farmers.push(farmer)
     fitting = farmer.possible_turns(level.day).filter(turn => {
-      turn.hours == hours and village.clashes(schedule + [some(turn)]).is_empty()
+      turn.hours == hours and village.clashes(copy schedule + [some(turn)]).is_empty()
     })
 
     schedule.push(try rng.choice(fitting))

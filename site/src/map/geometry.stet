@@ -1,0 +1,94 @@
+// Where things go on the map. The sluice is at the origin.
+import ../rules/lands { Channel, Land, Plot, Tile }
+
+const column_width = 58.0
+const row_height = 90.0
+const sky_height = 140.0
+const margin = 72.0
+const sign_distance = 38.0
+
+pub data Point { x: F64, y: F64 }
+
+// A quadratic Bézier curve.
+pub data Curve { from: Point, control: Point, to: Point }
+
+pub data Frame { left: F64, top: F64, width: F64, height: F64 }
+
+pub fn Point.text(self) -> Text { "{@x.to_fixed(1)} {@y.to_fixed(1)}" }
+
+pub fn Point.distance_to(self, other: Point) -> F64 { (other.x - @x).hypot(other.y - @y) }
+
+fn Point.toward(self, other: Point, part: F64) -> Point {
+  Point { x: @x + (other.x - @x) * part, y: @y + (other.y - @y) * part }
+}
+
+pub fn Curve.at(self, part: F64) -> Point {
+  @from.toward(@control, part).toward(@control.toward(@to, part), part)
+}
+
+// A point off to one side of the curve, or to the other if `distance` is negative.
+pub fn Curve.beside(self, part: F64, distance: F64) -> Point {
+  point = @at(part)
+  scale = distance / @from.distance_to(@to)
+  Point { x: point.x + (@to.y - @from.y) * scale, y: point.y - (@to.x - @from.x) * scale }
+}
+
+pub fn Curve.degrees(self) -> F64 { (@to.y - @from.y).atan2(@to.x - @from.x).to_degrees() }
+
+pub fn Curve.path(self) -> Text { "M{@from.text()} Q{@control.text()} {@to.text()}" }
+
+// A number below `limit` that looks random, but is always the same for a tile.
+pub fn scatter(tile: Tile, limit: Int) -> Int {
+  mixed = tile.column * 37 + tile.row * 101 + 500
+  mixed * mixed / 7 % limit
+}
+
+pub fn center(tile: Tile) -> Point {
+  Point { x: F64(tile.column) * column_width, y: F64(tile.row) * row_height }
+}
+
+pub fn curve_of(channel: Channel) -> Curve {
+  (from, to) = (center(channel.from), center(channel.to))
+  straight = Curve { from, control: from.toward(to, 0.5), to }
+  bend = if scatter(channel.to, 2) == 0 { 13.0 } else { -13.0 }
+  Curve { ..straight, control: straight.beside(0.5, bend) }
+}
+
+// The ditch from a gate into its field.
+pub fn ditch_to(plot: Plot, land: Land) -> Curve {
+  reach = plot.route.last() else panic("a route has at least one reach")
+  curve_of(Channel { from: land.channels[reach].to, to: plot.tile })
+}
+
+// Fits the canal and its fields, with the sky above, and is never taller than it's wide.
+pub fn frame_of(land: Land) -> Frame {
+  var left = 0.0, right = 0.0, bottom = 0.0
+  for tile in land.channels.map(channel => channel.to) + land.plots.map(plot => plot.tile) {
+    point = center(tile)
+    (left, right, bottom) = (min(left, point.x), max(right, point.x), max(bottom, point.y))
+  }
+
+  height = sky_height + bottom + margin
+  width = max(right - left + 2.0 * margin, height)
+  Frame { left: (left + right - width) / 2.0, top: -sky_height, width, height }
+}
+
+// Where each reach's sign stands: on whichever bank has more room.
+pub fn sign_places(land: Land) -> List<Point> {
+  curves = land.channels.map(curve_of)
+  ditches = land.plots.map(plot => ditch_to(plot, land))
+  var places = List<Point>()
+  for curve in curves {
+    taken = (curves + ditches).filter(other => other != curve).map(other => other.at(0.5)) + places
+    (near, far) = (curve.beside(0.5, sign_distance), curve.beside(0.5, -sign_distance))
+    places.push(if room_at(near, taken) >= room_at(far, taken) { near } else { far })
+  }
+
+  places
+}
+
+fn room_at(point: Point, taken: [Point]) -> F64 {
+  var room = F64.max_value()
+  for other in taken { room = min(room, point.distance_to(other)) }
+  room
+}
