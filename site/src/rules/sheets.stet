@@ -1,0 +1,49 @@
+// What the player has written down. A sheet may hold clashes, since finding them is part of the
+// game, but it can't hold a turn that gives a farmer the wrong amount.
+import ./turns { Hours, Refusal, Turn }
+import ./villages { Schedule, Village }
+
+// One gate during one hour.
+pub data Cell { gate: Size, hour: Hours }
+
+// A note in pencil, which moves no water.
+pub type Mark = shut | open
+
+pub type Sheet {
+  pub readonly village: Village,
+  pub readonly schedule: Schedule,
+  pub readonly marks: Map<Cell, Mark>,
+}
+  claim @schedule.size == @village.farmers.size
+  claim every gate, entry in @schedule {
+    if entry is some(turn) { @village.farmers[gate].may_take(turn, @village.day) }
+  }
+
+pub fn Sheet.new(take village: Village) -> Sheet {
+  schedule: Schedule = List.filled(village.farmers.size, none)
+  Sheet { village, schedule, marks: Map() }
+}
+
+// Gives a gate a new turn, in place of any that it had.
+pub fn Sheet.open_gate(edit self, gate: Size, start: Int, hours: Int) fails Refusal {
+  require gate < @schedule.size
+  claim if fails { identical(self, old self) }
+  claim if succeeds {
+    @schedule[gate] is some(turn)
+      and turn.start == start
+      and turn.hours == hours
+      and turn.flow * hours == @village.farmers[gate].share
+  }
+
+  claim every other, entry in old @schedule { other == gate or @schedule[other] == entry }
+
+  @schedule[gate] = @village.farmers[gate].turn(start, hours, @village.day)
+}
+
+pub fn Sheet.shut_gate(edit self, gate: Size) { @schedule[gate] = none }
+
+pub fn Sheet.set_mark(edit self, cell: Cell, mark: Mark?) {
+  if mark is some(kind) { @marks[cell] = kind } else { _ = @marks.swap_remove(cell) }
+}
+
+pub fn Sheet.is_blank(self) -> Bool { @marks.is_empty() and @schedule.all(turn => turn is none) }
