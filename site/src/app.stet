@@ -1,11 +1,22 @@
+import ./game
+import ./grid/grid { Grid }
 import ./map/canal_map { CanalMap }
-import ./rules/puzzles { Id, Puzzle }
-
-var puzzle = Puzzle(Id { level: :spring, number: 1 })
+import ./status { Status }
 
 view Page() {
-  <main>
-    <h1>"Turns at the Sluice"</h1>
-    <CanalMap puzzle={@puzzle}/>
-  </main>
+  <div class="page">
+    <header>
+      <hgroup>
+        <h1>"Turns at the Sluice"</h1>
+        <p>"The watering schedule is lost. Rebuild it from the shares and the gauges."</p>
+      </hgroup>
+    </header>
+    <main>
+      <section class="panel map" aria-label="The canal"><CanalMap puzzle={game.puzzle}/></section>
+      <section class="panel desk" aria-label="Your schedule">
+        <Status/>
+        <Grid/>
+      </section>
+    </main>
+  </div>
 }

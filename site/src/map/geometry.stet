@@ -76,10 +76,11 @@ pub fn frame_of(land: Land) -> Frame {
 // Where each reach's sign stands: on whichever bank has more room.
 pub fn sign_places(land: Land) -> List<Point> {
   curves = land.channels.map(curve_of)
-  ditches = land.plots.map(plot => ditch_to(plot, land))
+  middles = (curves + land.plots.map(plot => ditch_to(plot, land))).map(curve => curve.at(0.5))
   var places = List<Point>()
   for curve in curves {
-    taken = (curves + ditches).filter(other => other != curve).map(other => other.at(0.5)) + places
+    var taken = middles.filter(middle => middle != curve.at(0.5))
+    taken.extend(places)
     (near, far) = (curve.beside(0.5, sign_distance), curve.beside(0.5, -sign_distance))
     places.push(if room_at(near, taken) >= room_at(far, taken) { near } else { far })
   }

@@ -1,0 +1,11 @@
+.page { max-width: 92rem; min-height: 100dvh; margin: auto; padding: 0.9rem 1.5rem }
+
+header { display: flex; flex-wrap: wrap; align-items: center; gap: 0.5rem 1rem; margin-bottom: 0.8rem }
+hgroup { margin-right: auto }
+h1 { margin: 0; font-size: 1.9rem; line-height: 1.1 }
+hgroup p { margin: 0; color: var(--muted-foreground) }
+
+main { display: grid; grid-template-columns: minmax(0, 5fr) minmax(0, 7fr); gap: 1.25rem; align-items: start }
+.panel { border: 1px solid var(--rule); border-radius: 14px; background: var(--sheet); box-shadow: 0 2px 10px #5b3a1c12 }
+.map { position: sticky; top: 1rem; overflow: hidden }
+.desk { padding: 0.75rem 1rem }

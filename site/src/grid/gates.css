@@ -1,0 +1,48 @@
+.gate { height: var(--gate-height) }
+
+.who { display: flex; align-items: center; justify-content: space-between; padding-right: 0.5rem }
+.name { display: grid; font-weight: 600; line-height: 1.1 }
+.name small { color: var(--muted-foreground); font-size: 0.7rem; font-weight: 400; letter-spacing: 0.08em }
+
+.share {
+  min-width: 1.7rem;
+  border-radius: 6px;
+  background: var(--farmer);
+  color: white;
+  line-height: 1.5rem;
+  text-align: center;
+}
+
+.cell { cursor: crosshair; touch-action: pan-y pinch-zoom }
+.cell.early { cursor: not-allowed }
+.cell.stroked { background: color-mix(in srgb, var(--farmer) 35%, transparent) }
+.cell.stroked.uneven { background: repeating-linear-gradient(45deg, #c62f2255 0 4px, #c62f2218 4px 8px) }
+
+.flowing {
+  position: absolute;
+  inset: 4px 0 4px -1px;
+  display: grid;
+  place-items: center;
+  background: var(--farmer);
+  color: white;
+  font-weight: 700;
+  cursor: grab;
+}
+
+.first { left: 2px; border-start-start-radius: 9px; border-end-start-radius: 9px }
+.last { right: 2px; border-start-end-radius: 9px; border-end-end-radius: 9px }
+
+/* These are the handles that stretch a turn. */
+.first::before, .last::after {
+  content: "";
+  position: absolute;
+  inset-block: 0;
+  width: 35%;
+  background: linear-gradient(#fff8, #fff8) center / 2px 40% no-repeat;
+  cursor: ew-resize;
+}
+
+.first::before { left: 0 }
+.last::after { right: 0 }
+
+.sum { display: flex; align-items: center; justify-content: end; color: var(--muted-foreground); font-size: 0.8rem; white-space: nowrap }

@@ -1,0 +1,74 @@
+// The rows that the player fills in, one for each gate.
+import icons { Icon }
+import ../game
+import ../hand
+import ../rules/sheets { Cell }
+import ../rules/strokes { Stroke }
+import ../rules/turns { Farmer, Turn }
+import ../words
+
+pub view GateRow(gate: Size, farmer: Farmer, turn: Turn?) {
+  live stroke = if hand.stroke?.gate == gate { hand.stroke } else { none }
+
+  <div class="line gate farmer-{gate}" role="row">
+    <div class="who" role="rowheader">
+      <span class="name">
+        {farmer.name}<small>{farmer.route.map(words.letter).join("›")}</small>
+      </span>
+      <b class="share">"{farmer.share}"</b>
+    </div>
+    for hour in 0..game.village.day {
+      <GateCell cell={Cell { gate, hour }} farmer={farmer} turn={turn} stroke={@stroke}/>
+    }
+    <div class="sum" role="gridcell">
+      if turn is some(taken) {
+        <span>"{taken.flow} × {taken.hours}h"</span>
+        <button
+          class="ghost icon small"
+          aria-label="Clear {farmer.name}'s turn"
+          on.click={hand.shut_gate(gate)}
+        >
+          <Icon name={icons.x}/>
+        </button>
+      }
+    </div>
+  </div>
+}
+
+view GateCell(cell: Cell, farmer: Farmer, turn: Turn?, stroke: Stroke?) {
+  live flow = turn?.flow_at(cell.hour) else 0
+  live span = stroke?.span(game.sheet)
+
+  <div
+    id="gate-{cell.gate}-{cell.hour}"
+    class="cell"
+    class.early={cell.hour < farmer.distance()}
+    class.stroked={@span is some(span) and span.start <= cell.hour < span.start + span.hours}
+    class.uneven={@span is some(span) and farmer.share % span.hours != 0}
+    role="gridcell"
+    aria-label="{farmer.name} at {words.time(cell.hour)}"
+    aria-description={if @flow > 0 { "open, flow {@flow}" }}
+    on.pointerdown={if event.button == 0 { hand.press(cell, cells_across(event)) }}
+    on.pointermove={hand.move_to(cell_under(event, cell))}
+    on.pointerup={hand.release()}
+    on.pointercancel={hand.let_go()}
+  >
+    if turn is some(taken) and @flow > 0 {
+      <span
+        class="flowing"
+        class.first={cell.hour == taken.start}
+        class.last={cell.hour == taken.end() - 1}
+      >
+        "{@flow}"
+      </span>
+    }
+  </div>
+}
+
+fn cells_across(event: PointerEvent) -> F64 { event.x / max(event.width, 1.0) }
+
+// A cell that's pressed goes on hearing the pointer after it has moved on to others.
+fn cell_under(event: PointerEvent, listener: Cell) -> Cell {
+  position = F64(listener.hour) + cells_across(event)
+  Cell { ..listener, hour: position.floor().to_int_clamped(0, game.village.day - 1) }
+}

@@ -1,0 +1,25 @@
+.hours-grid {
+  --gate-height: 2.9rem;
+  --reach-height: 2.6rem;
+  --head-width: 7rem;
+  --tail-width: 4.9rem;
+  font-variant-numeric: tabular-nums;
+  user-select: none;
+  -webkit-user-select: none;
+}
+
+.crowded { --gate-height: 2.15rem; --reach-height: 1.85rem }
+
+.hours-grid :global(.line) {
+  display: grid;
+  grid-template: 100% / var(--head-width) repeat(var(--hours), minmax(0, 1fr)) var(--tail-width);
+}
+
+.hours-grid :global(.cell) { position: relative; box-shadow: 0 0 0 0.5px var(--rule), inset 0 0 0 0.5px var(--rule) }
+.hours-grid :global(.early) { background-image: repeating-linear-gradient(135deg, var(--rule) 0 1.5px, transparent 1.5px 6px) }
+
+.hours { align-items: end; margin-top: 0.6rem; color: var(--muted-foreground); font-size: 0.8rem; line-height: 1.5rem }
+.corner { display: flex; align-items: baseline; justify-content: space-between; padding-right: 0.5rem }
+.corner b { color: var(--foreground); font: 700 1rem/1.5rem var(--font-heading) }
+.hour { border-radius: 6px 6px 0 0; font-weight: 600; text-align: center }
+small { color: inherit; font-size: 0.7rem; font-weight: 400 }

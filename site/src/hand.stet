@@ -1,0 +1,67 @@
+// What the player is in the middle of doing to the grid.
+import ./game
+import ./narration
+import ./rules/sheets { Cell }
+import ./rules/strokes { Stroke }
+
+pub var stroke: Stroke? = none
+
+// Why the last thing that the player tried was refused.
+pub var complaint: Text? = none
+
+// The page draws this, so that the water follows a drag before it's let go.
+pub live sheet = if @stroke is some(stroke) { stroke.preview(game.sheet) } else { game.sheet }
+
+pub fn press(cell: Cell, across: F64) {
+  @complaint = none
+  if @stroke is some(stroke) and stroke.stage == :waiting and stroke.gate == cell.gate {
+    @stroke = Stroke { ..stroke, to: cell.hour, stage: :dragged }
+    return
+  }
+
+  farmer = game.village.farmers[cell.gate]
+  if cell.hour < farmer.distance() {
+    @stroke = none
+    @complaint = narration.too_early(farmer)
+  } else {
+    @stroke = strokes.begin(game.sheet, cell, across, none)
+  }
+}
+
+pub fn move_to(cell: Cell) {
+  if edit @stroke is some(stroke) and stroke.gate == cell.gate { stroke.move_to(cell.hour) }
+}
+
+pub fn release() {
+  held = @stroke else return
+  if held.is_complete() {
+    @stroke = none
+    finish(held)
+  } else {
+    @stroke = Stroke { ..held, grip: :stretch(held.from), stage: :waiting }
+  }
+}
+
+fn finish(finished: Stroke) {
+  var changed = game.sheet
+  finished.apply(edit changed) catch refusal {
+    farmer = game.village.farmers[finished.gate]
+    @complaint =
+      narration.refused(refusal, farmer, finished.span(game.sheet).hours, game.village.day)
+    return
+  }
+
+  game.write(changed)
+}
+
+pub fn let_go() {
+  @stroke = none
+  @complaint = none
+}
+
+pub fn shut_gate(gate: Size) {
+  let_go()
+  var changed = game.sheet
+  changed.shut_gate(gate)
+  game.write(changed)
+}

@@ -1,0 +1,15 @@
+/* There's room for the longest remark, so that the grid doesn't move in the middle of a drag. */
+.remark {
+  --tone: #3d9cc0;
+  display: flex;
+  align-items: center;
+  gap: 0.75rem;
+  min-height: 4.75rem;
+  padding: 0.4rem 0.9rem;
+  border-radius: 10px;
+  background: color-mix(in srgb, var(--tone) 13%, var(--sheet));
+}
+
+.tone-trouble { --tone: var(--spill) }
+.tone-triumph { --tone: #2fa84f; font-weight: 600 }
+p { flex: 1; margin: 0; font-size: 0.95rem; line-height: 1.35 }
