@@ -24,3 +24,23 @@ body { background: var(--paper) }
 .farmer-5 { --farmer: #667512 }
 .farmer-6 { --farmer: #55627a }
 .farmer-7 { --farmer: #7d5236 }
+
+.gauge {
+  position: relative;
+  display: grid;
+  place-items: center;
+  width: 1.4rem;
+  max-width: 100%;
+  aspect-ratio: 1;
+  border-radius: 50%;
+  background: var(--brass);
+  box-shadow: 0 0 0 1.5px #8a6410;
+  color: #35260a;
+  font-size: 0.85rem;
+  font-weight: 700;
+  line-height: 1;
+}
+
+/* The three states differ in shape as well as in color. */
+.gauge.met { border-radius: 5px; background: var(--met); box-shadow: 0 0 0 1.5px white; color: white }
+.gauge.exceeded { box-shadow: 0 0 0 1.5px white, 0 0 0 3.5px var(--spill) }

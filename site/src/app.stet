@@ -1,5 +1,6 @@
 import ./game
 import ./grid/grid { Grid }
+import ./legend { Legend }
 import ./map/canal_map { CanalMap }
 import ./status { Status }
 
@@ -16,6 +17,7 @@ view Page() {
       <section class="panel desk" aria-label="Your schedule">
         <Status/>
         <Grid/>
+        <Legend/>
       </section>
     </main>
   </div>

@@ -3,8 +3,11 @@ import ./game
 import ./narration
 import ./rules/sheets { Cell }
 import ./rules/strokes { Stroke }
+import ./rules/traces { Trace }
+import ./rules/villages { Spot }
 
 pub var stroke: Stroke? = none
+pub var traced: Trace? = none
 
 // Why the last thing that the player tried was refused.
 pub var complaint: Text? = none
@@ -28,7 +31,15 @@ pub fn press(cell: Cell, across: F64) {
   }
 }
 
+pub fn point_at(trace: Trace?) { @traced = trace }
+
+pub fn inspect(spot: Spot) {
+  let_go()
+  point_at(:reach(spot))
+}
+
 pub fn move_to(cell: Cell) {
+  point_at(:gate(cell))
   if edit @stroke is some(stroke) and stroke.gate == cell.gate { stroke.move_to(cell.hour) }
 }
 

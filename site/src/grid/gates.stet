@@ -43,6 +43,7 @@ view GateCell(cell: Cell, farmer: Farmer, turn: Turn?, stroke: Stroke?) {
     id="gate-{cell.gate}-{cell.hour}"
     class="cell"
     class.early={cell.hour < farmer.distance()}
+    class.traced={hand.traced?.has_cell(game.village, cell) else false}
     class.stroked={@span is some(span) and span.start <= cell.hour < span.start + span.hours}
     class.uneven={@span is some(span) and farmer.share % span.hours != 0}
     role="gridcell"

@@ -23,3 +23,14 @@
 .corner b { color: var(--foreground); font: 700 1rem/1.5rem var(--font-heading) }
 .hour { border-radius: 6px 6px 0 0; font-weight: 600; text-align: center }
 small { color: inherit; font-size: 0.7rem; font-weight: 400 }
+.tail { padding-left: 0.75rem }
+
+.hours-grid :global(.traced::after) {
+  content: "";
+  position: absolute;
+  inset: -1px;
+  z-index: 1;
+  border: 2px solid var(--foreground);
+  border-radius: 5px;
+  pointer-events: none;
+}

@@ -3,6 +3,7 @@ import ../game
 import ../hand
 import ../words
 import ./gates { GateRow }
+import ./reaches { ReachRow }
 
 pub view Grid() {
   <div
@@ -11,19 +12,25 @@ pub view Grid() {
     role="grid"
     aria-label="Schedule"
     style.--hours={game.village.day}
+    on.pointerleave={hand.point_at(none)}
   >
-    <Hours title="Gate" measure="share"/>
+    <Hours title="Gate" measure="share" tail="flow × hours"/>
     for gate, farmer in game.village.farmers key gate {
       <GateRow gate={gate} farmer={farmer} turn={hand.sheet.schedule[gate]}/>
+    }
+    <Hours title="Reach" measure="holds" tail="leads to"/>
+    for reach, capacity in game.village.capacities key reach {
+      <ReachRow reach={reach} capacity={capacity}/>
     }
   </div>
 }
 
-view Hours(title: Str, measure: Str) {
+view Hours(title: Str, measure: Str, tail: Str) {
   <div class="line hours" role="row">
     <div class="corner" role="columnheader"><b>{title}</b><small>{measure}</small></div>
     for hour in 0..game.village.day {
       <div class="hour" role="columnheader">"{words.clock_hour(hour)}"<small>":00"</small></div>
     }
+    <small class="tail" role="columnheader">{tail}</small>
   </div>
 }

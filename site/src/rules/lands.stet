@@ -31,6 +31,9 @@ pub fn Land.route_to(self, reach: Size) -> List<Size> {
   @route_to(above) + [reach]
 }
 
+// The hour in which water that's let go at dawn passes this reach.
+pub fn Land.first_hour(self, reach: Size) -> Int { @route_to(reach).size - 1 }
+
 fn Land.branches_below(self, reach: Size) -> Int {
   @channels.count(channel => channel.from == @channels[reach].to)
 }

@@ -1,0 +1,18 @@
+.reach { height: var(--reach-height) }
+
+.which { display: flex; align-items: center; gap: 0.4rem; padding-right: 0.5rem }
+.which b { width: 0.9rem }
+.width { flex: 1; border-block: 1.5px solid #a48c64; box-sizing: content-box; background: var(--water) }
+.capacity { min-width: 1.7rem; font-weight: 600; text-align: center }
+
+.cell { display: grid; place-items: center; cursor: pointer }
+.layers { position: absolute; inset: 0; display: flex; flex-direction: column-reverse; opacity: 0.4 }
+.layers div { background: var(--farmer) }
+.load { position: relative; font-size: 0.85rem }
+
+.clash { background: var(--spill); color: white; font-weight: 700 }
+.clash .layers { display: none }
+.clash .load::after { content: "!" }
+
+.served { display: flex; flex-wrap: wrap; align-content: center; gap: 2px; max-width: 4rem; padding-left: 0.75rem }
+.served i { width: 10px; height: 10px; border-radius: 50%; background: var(--farmer) }

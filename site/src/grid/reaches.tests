@@ -1,0 +1,57 @@
+import test_tabs { css, open_tab }
+import ../playing { cell, dotted, pick, remark }
+
+with test_tabs
+
+test "the reaches start with their capacities and readings" {
+  tab = open_tab("/")
+  expect tab.texts(css(".capacity")) == ["4", "2", "2", "2"]
+  expect tab.texts(css(".share")) == ["10", "4", "4"]
+  expect List.filled_by(4, reach => dotted(tab, ".reach-{reach} .cell"))
+    == ["........", ".0......", "...2....", "..2....."]
+  expect List.filled_by(4, reach => tab.count(css(".reach-{reach} .served i"))) == [3, 1, 2, 1]
+}
+
+test "a turn's water shows an hour earlier in each reach above it" {
+  tab = open_tab("/")
+  pick(tab, "Leila", 10, 13)
+  pick(tab, "Amina", 8, 12)
+  expect dotted(tab, ".reach-0 .cell") == "23333..."
+  expect dotted(tab, ".reach-3 .cell") == "..21111."
+}
+
+test "a gauge shows whether it's matched or exceeded" {
+  tab = open_tab("/")
+  expect tab.texts(css(".cell .met")) == ["0"]
+  pick(tab, "Idris", 9, 10)
+  pick(tab, "Amina", 8, 12)
+  expect tab.texts(css(".cell .met")) == ["2"] and tab.count(css("#reach-2-3 .met")) == 1
+  expect tab.texts(css(".cell .exceeded")) == ["0"]
+}
+
+test "a clash is shown upstream, at the hour when the two waters meet" {
+  tab = open_tab("/")
+  pick(tab, "Idris", 8, 9)
+  pick(tab, "Leila", 10, 11)
+  expect tab.texts(css(".clash")) == ["4"]
+  expect tab.attribute(css(".clash"), "aria-label") == "Reach C at 8:00"
+  expect remark(tab)
+    == "Reach C spills at 8:00. It holds 2, but is sent 2 for Idris and 2 for Leila."
+}
+
+test "pointing at a cell traces its water" {
+  tab = open_tab("/")
+  tab.hover(cell("Reach C", 9))
+  expect tab.texts(css(".legend")) == [
+    "You send 0 down reach C at 9:00, and its gauge read 2. "
+      + "Water here can go to Idris at 10:00 and Leila at 11:00.",
+  ]
+  expect tab.count(css(".traced")) == 3
+  expect tab.count(css("#gate-1-4.traced, #gate-2-5.traced")) == 2
+  tab.hover(cell("Leila", 12))
+  expect tab.is_visible(
+    "To get to Leila at 12:00, water passes A at 9:00, C at 10:00 and D at 11:00."
+  )
+  expect tab.count(css(".traced")) == 4
+  expect tab.count(css("#reach-0-3.traced, #reach-2-4.traced, #reach-3-5.traced")) == 3
+}
