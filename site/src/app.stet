@@ -2,6 +2,7 @@ import ./game
 import ./grid/grid { Grid }
 import ./legend { Legend }
 import ./map/canal_map { CanalMap }
+import ./map/timeline { Timeline }
 import ./status { Status }
 
 view Page() {
@@ -13,7 +14,10 @@ view Page() {
       </hgroup>
     </header>
     <main>
-      <section class="panel map" aria-label="The canal"><CanalMap puzzle={game.puzzle}/></section>
+      <section class="panel map" aria-label="The canal">
+        <CanalMap/>
+        <Timeline/>
+      </section>
       <section class="panel desk" aria-label="Your schedule">
         <Status/>
         <Grid/>

@@ -6,5 +6,6 @@ pub var puzzle = Puzzle(Id { level: :spring, number: 1 })
 pub var sheet = Sheet(@puzzle.village)
 
 pub live village = @puzzle.village
+pub live is_solved = @village.is_solved_by(@sheet.schedule, @puzzle.readings)
 
 pub fn write(take changed: Sheet) { @sheet = changed }

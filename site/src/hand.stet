@@ -1,4 +1,5 @@
 // What the player is in the middle of doing to the grid.
+import ./clock
 import ./game
 import ./narration
 import ./rules/sheets { Cell }
@@ -36,6 +37,7 @@ pub fn point_at(trace: Trace?) { @traced = trace }
 pub fn inspect(spot: Spot) {
   let_go()
   point_at(:reach(spot))
+  clock.show(spot.hour)
 }
 
 pub fn move_to(cell: Cell) {
@@ -63,6 +65,22 @@ fn finish(finished: Stroke) {
   }
 
   game.write(changed)
+  follow_water(finished.gate)
+}
+
+// Shows a new turn's water coming down the canal, as far as its field or its first spill.
+fn follow_water(gate: Size) {
+  (village, schedule) = (game.village, game.sheet.schedule)
+  turn = schedule[gate] else return
+  if game.is_solved {
+    clock.replay(0, village.day)
+  } else {
+    spill = village.clashes(schedule).first_where(spot => village.flow_to(gate, schedule, spot) > 0)
+    clock.replay(
+      turn.start - village.farmers[gate].distance(),
+      if spill is some(spot) { Int(spot.hour) } else { turn.end() },
+    )
+  }
 }
 
 pub fn let_go() {

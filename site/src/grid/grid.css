@@ -21,7 +21,8 @@
 .hours { align-items: end; margin-top: 0.6rem; color: var(--muted-foreground); font-size: 0.8rem; line-height: 1.5rem }
 .corner { display: flex; align-items: baseline; justify-content: space-between; padding-right: 0.5rem }
 .corner b { color: var(--foreground); font: 700 1rem/1.5rem var(--font-heading) }
-.hour { border-radius: 6px 6px 0 0; font-weight: 600; text-align: center }
+.hour { border-radius: 6px 6px 0 0; font-weight: 600; text-align: center; cursor: pointer }
+.hour.now { background: var(--water); color: var(--foreground) }
 small { color: inherit; font-size: 0.7rem; font-weight: 400 }
 .tail { padding-left: 0.75rem }
 

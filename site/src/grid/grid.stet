@@ -1,4 +1,5 @@
 // Gates and reaches share one set of hours, so a turn's water shows as a staircase across them.
+import ../clock
 import ../game
 import ../hand
 import ../words
@@ -29,7 +30,14 @@ view Hours(title: Str, measure: Str, tail: Str) {
   <div class="line hours" role="row">
     <div class="corner" role="columnheader"><b>{title}</b><small>{measure}</small></div>
     for hour in 0..game.village.day {
-      <div class="hour" role="columnheader">"{words.clock_hour(hour)}"<small>":00"</small></div>
+      <div
+        class="hour"
+        class.now={hour == clock.hour}
+        role="columnheader"
+        on.click={clock.show(hour)}
+      >
+        "{words.clock_hour(hour)}"<small>":00"</small>
+      </div>
     }
     <small class="tail" role="columnheader">{tail}</small>
   </div>

@@ -1,52 +1,97 @@
-import ../rules/puzzles { Puzzle }
+// The canal as it stands at the clock's hour.
+import ../clock
+import ../game
+import ../hand
+import ../rules/villages { Spot }
 import ../words
-import ./fields { Field }
-import ./geometry { Point }
+import ./fields { Field, Gate }
+import ./geometry { Curve, Point }
 import ./scenery { Countryside, Sky, Sluice }
+import ./water { Parcels, Spill }
 
-pub view CanalMap(puzzle: Puzzle) {
-  live frame = geometry.frame_of(puzzle.land)
-  live curves = puzzle.land.channels.map(geometry.curve_of)
-  live ditches = puzzle.land.plots.map(plot => geometry.ditch_to(plot, puzzle.land))
-  live sign_places = geometry.sign_places(puzzle.land)
+data Reach { key number: Size, curve: Curve, capacity: Int, load: Int, reading: Int? }
 
+live land = game.puzzle.land
+live frame = geometry.frame_of(@land)
+live curves = @land.channels.map(geometry.curve_of)
+live ditches = @land.plots.map(plot => geometry.ditch_to(plot, @land))
+live sign_places = geometry.sign_places(@land)
+
+live reaches =
+  List.filled_by(@curves.size, number => reach_at(Spot { reach: number, hour: clock.hour }))
+
+fn reach_at(spot: Spot) -> Reach {
+  Reach {
+    number: spot.reach,
+    curve: @curves[spot.reach],
+    capacity: game.village.capacities[spot.reach],
+    load: game.village.load(hand.sheet.schedule, spot),
+    reading: game.puzzle.reading_at(spot),
+  }
+}
+
+fn Reach.spills(self) -> Bool { @load > @capacity }
+
+fn width_for(flow: Int) -> F64 { 3.0 + 2.2 * F64(flow) }
+
+pub view CanalMap() {
   <svg
     viewBox="{@frame.left} {@frame.top} {@frame.width} {@frame.height}"
     role="img"
     aria-label="Map of the canal"
   >
-    <Sky frame={@frame} daytime={0.2}/>
-    <Countryside frame={@frame} land={puzzle.land}/>
-    for gate, ditch in @ditches key gate { <path class="ditch" d={ditch.path()}/> }
-    for reach, curve in @curves key reach {
-      <path
-        class="bank"
-        d={curve.path()}
-        stroke-width={bed_width(puzzle.village.capacities[reach]) + 6.0}
-      />
-    }
-    for reach, curve in @curves key reach {
-      <path
-        class="bed"
-        d={curve.path()}
-        stroke-width={bed_width(puzzle.village.capacities[reach])}
-      />
-    }
-    <Sluice is_open={false}/>
-    for gate, farmer in puzzle.village.farmers key gate {
-      <Field gate={gate} farmer={farmer} place={@ditches[gate].to} watered={0}/>
-    }
-    for reach, place in @sign_places key reach {
-      <Sign reach={reach} place={place} load={0} capacity={puzzle.village.capacities[reach]}/>
-    }
+    <Sky frame={@frame} daytime={clock.now / F64(game.village.day)}/>
+    <Countryside frame={@frame} land={@land}/>
+    for reach in @reaches if reach.spills() { <Spill place={reach.curve.at(0.5)}/> }
+    for gate, ditch in @ditches key gate { <Gate gate={gate} ditch={ditch}/> }
+    <Canal/>
+    <Sluice is_open={@reaches[0].load > 0}/>
+    for gate, ditch in @ditches key gate { <Field gate={gate} place={ditch.to}/> }
+    for reach in @reaches { <Sign reach={reach} place={@sign_places[reach.number]}/> }
+    <Parcels reaches={@curves} ditches={@ditches}/>
   </svg>
 }
 
-fn bed_width(capacity: Int) -> F64 { 2.0 + 2.4 * F64(capacity) }
+// Each layer is drawn for every reach before the next, so that the reaches run into each other.
+view Canal() {
+  for reach in @reaches {
+    <path class="post" d="M{reach.curve.at(0.5).text()} L{@sign_places[reach.number].text()}"/>
+    <path
+      class="bank"
+      class.over={reach.spills()}
+      class.traced={hand.traced?.has_reach(game.village, reach.number) else false}
+      d={reach.curve.path()}
+      stroke-width={width_for(reach.capacity) + 6.0}
+    />
+  }
+  for reach in @reaches {
+    <path class="bed" d={reach.curve.path()} stroke-width={width_for(reach.capacity)}/>
+  }
+  for reach in @reaches {
+    <path
+      class="stream"
+      class.dry={reach.load == 0}
+      d={reach.curve.path()}
+      stroke-width={width_for(min(reach.load, reach.capacity))}
+    />
+  }
+}
 
-view Sign(reach: Size, place: Point, load: Int, capacity: Int) {
-  <g class="sign" class.over={load > capacity} transform="translate({place.text()})">
-    <rect x="-22" y="-9" width="44" height="18" rx="5"/>
-    <text y="4"><tspan>{words.letter(reach)}</tspan>" {load}/{capacity}"</text>
+view Sign(reach: Reach, place: Point) {
+  <g transform="translate({place.text()})">
+    <g class="sign" class.over={reach.spills()}>
+      <rect x="-21" y="-9" width="42" height="18" rx="5"/>
+      <text y="4"><tspan>{words.letter(reach.number)}</tspan>" {reach.load}/{reach.capacity}"</text>
+    </g>
+    if reach.reading is some(flow) {
+      <g
+        class="dial"
+        class.met={reach.load == flow}
+        transform="translate(0 {if place.y < reach.curve.at(0.5).y { -17 } else { 17 }})"
+      >
+        <circle r="9"/>
+        <text y="4">"{flow}"</text>
+      </g>
+    }
   </g>
 }

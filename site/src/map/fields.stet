@@ -1,8 +1,31 @@
-import ../rules/turns { Farmer }
-import ./geometry { Point }
+import ../clock
+import ../game
+import ../hand
+import ../rules/parcels
+import ./geometry { Curve, Point }
+
+pub view Gate(gate: Size, ditch: Curve) {
+  live is_open = hand.sheet.schedule[gate]?.covers(clock.hour) else false
+
+  <path class="ditch" class.open={@is_open} d={ditch.path()}/>
+  <g transform="translate({ditch.at(0.2).text()}) rotate({ditch.degrees()})">
+    <rect
+      class="leaf farmer-{gate}"
+      class.open={@is_open}
+      x="-3"
+      y="-9"
+      width="6"
+      height="18"
+      rx="2"
+    />
+  </g>
+}
 
 // A field has a plant for each measure of its share, which comes up when that measure arrives.
-pub view Field(gate: Size, farmer: Farmer, place: Point, watered: Int) {
+pub view Field(gate: Size, place: Point) {
+  farmer = game.village.farmers[gate]
+  watered = hand.sheet.schedule[gate].map(turn => parcels.delivered(turn, clock.hour)) else 0
+
   <g class="field farmer-{gate}" transform="translate({place.text()})">
     <rect class="soil" class.wet={watered > 0} x="-44" y="-30" width="88" height="62" rx="9"/>
     for measure in 0..farmer.share {

@@ -5,7 +5,6 @@ const column_width = 58.0
 const row_height = 90.0
 const sky_height = 140.0
 const margin = 72.0
-const sign_distance = 38.0
 
 pub data Point { x: F64, y: F64 }
 
@@ -81,7 +80,10 @@ pub fn sign_places(land: Land) -> List<Point> {
   for curve in curves {
     var taken = middles.filter(middle => middle != curve.at(0.5))
     taken.extend(places)
-    (near, far) = (curve.beside(0.5, sign_distance), curve.beside(0.5, -sign_distance))
+
+    // A sign is wider than it's tall, so it can stand closer to a reach that runs across the map.
+    distance = if curve.from.y == curve.to.y { 25.0 } else { 38.0 }
+    (near, far) = (curve.beside(0.5, distance), curve.beside(0.5, -distance))
     places.push(if room_at(near, taken) >= room_at(far, taken) { near } else { far })
   }
 
@@ -92,4 +94,13 @@ fn room_at(point: Point, taken: [Point]) -> F64 {
   var room = F64.max_value()
   for other in taken { room = min(room, point.distance_to(other)) }
   room
+}
+
+// The empty tiles that are wholly inside the frame.
+pub fn open_country(land: Land, frame: Frame) -> List<Tile> {
+  columns = (frame.width / column_width).to_int_clamped(0, 99)
+  rows = ((frame.top + frame.height) / row_height).floor().to_int_clamped(0, 99)
+  wider = Land { ..land, tiles: lands.lattice(columns, rows) }
+  middle = frame.left + frame.width / 2.0
+  wider.free_tiles().filter(tile => (center(tile).x - middle).abs() < (frame.width - margin) / 2.0)
 }

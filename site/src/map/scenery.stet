@@ -31,7 +31,7 @@ pub view Countryside(frame: Frame, land: Land) {
     d="M-560 -20V-48l110-10 90 12 100-14 70 12 70-20 56 12 50-16 62 18 58-12 80 20 74-12 100 12 90-12 110 10V-20z"
   />
   <path class="ground" d="M-560 -30q140-14 280-2t280-6 280 4 280-2V{frame.height}H-560z"/>
-  for tile in land.free_tiles() key (tile.column, tile.row) {
+  for tile in geometry.open_country(land, frame) key (tile.column, tile.row) {
     <Landmark tile={tile}/>
   }
 }

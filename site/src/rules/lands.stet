@@ -42,15 +42,15 @@ pub fn Land.free_tiles(self) -> List<Tile> {
   @tiles.filter(tile => @channels.all(it => it.to != tile) and @plots.all(it => it.tile != tile))
 }
 
-fn bare_land(extent: Extent) -> Land {
+pub fn lattice(columns: Int, rows: Int) -> List<Tile> {
   var tiles = List<Tile>()
-  for row in 1..=extent.rows {
-    for column in -extent.columns..=extent.columns {
+  for row in 1..=rows {
+    for column in -columns..=columns {
       if (column + row) % 2 == 0 { tiles.push(Tile { column, row }) }
     }
   }
 
-  Land { tiles, channels: [], plots: [] }
+  tiles
 }
 
 // Every reach that could be dug next. Water doesn't run uphill, and only one reach leaves the
@@ -68,7 +68,7 @@ fn Land.openings(self, longest_route: Int) -> List<Channel> {
 }
 
 fn dig_canal(extent: Extent, edit rng: Rng) -> Land? {
-  var land = bare_land(extent)
+  var land = Land { tiles: lattice(extent.columns, extent.rows), channels: [], plots: [] }
   for _ in 0..extent.reaches {
     land.channels.push(try rng.choice(land.openings(extent.longest_route)))
   }

@@ -9,13 +9,6 @@ fn feeds(village: Village, spot: Spot, cell: Cell) -> Bool {
   village.farmers[cell.gate].delay_from(spot.reach) == cell.hour - spot.hour
 }
 
-pub fn Trace.hour(self) -> Int {
-  match self {
-    :gate(cell) => cell.hour
-    :reach(spot) => spot.hour
-  }
-}
-
 pub fn Trace.has_cell(self, village: Village, cell: Cell) -> Bool {
   match self {
     :gate(own) => own == cell
@@ -27,5 +20,12 @@ pub fn Trace.has_spot(self, village: Village, spot: Spot) -> Bool {
   match self {
     :gate(cell) => feeds(village, spot, cell)
     :reach(own) => own == spot
+  }
+}
+
+pub fn Trace.has_reach(self, village: Village, reach: Size) -> Bool {
+  match self {
+    :gate(cell) => village.farmers[cell.gate].route.has(reach)
+    :reach(own) => own.reach == reach
   }
 }

@@ -1,0 +1,60 @@
+import test_tabs { css, open_tab, wait }
+import ../playing { cell, pick, solve }
+
+with test_tabs
+
+test "the map names each reach and each field" {
+  tab = open_tab("/")
+  expect tab.texts(css(".sign")) == ["A 0/4", "B 0/2", "C 0/2", "D 0/2"]
+  expect tab.texts(css(".field")) == ["Amina 0/10", "Idris 0/4", "Leila 0/4"]
+  expect tab.count(css(".parcel, .grown, .spill")) == 0
+}
+
+test "the map plays a new turn as far as its spill, and stops there" {
+  tab = open_tab("/")
+  pick(tab, "Idris", 8, 9)
+  pick(tab, "Leila", 10, 11)
+  wait(4s)
+  expect tab.texts(css(".timeline b")) == ["8:00"] and tab.texts(css(".sign.over")) == ["C 4/2"]
+
+  // C runs from (-58, 90) to (58, 90), and sags by 6.5.
+  expect tab.attribute(css(".spill"), "transform") == "translate(0.0 96.5)"
+  tab.type("Hour on the map", "3")
+  expect tab.count(css(".spill")) == 0
+}
+
+test "a parcel moves down one reach an hour, and then into its field" {
+  tab = open_tab("/")
+  pick(tab, "Leila", 10, 10)
+  tab.type("Hour on the map", "0")
+  expect tab.count(css(".parcel")) == 0
+  tab.type("Hour on the map", "2")
+  expect tab.texts(css(".parcel")) == ["4"]
+  expect tab.attribute(css(".parcel"), "transform") == "translate(0.0 96.5)"
+  tab.type("Hour on the map", "4")
+  expect tab.count(css(".parcel")) == 1 and tab.count(css(".leaf.open.farmer-2")) == 1
+  tab.type("Hour on the map", "5")
+  expect tab.count(css(".parcel, .leaf.open")) == 0 and tab.count(css(".grown")) == 4
+}
+
+test "a click on a reach's cell shows that hour on the map" {
+  tab = open_tab("/")
+  solve(tab)
+  tab.click(cell("Reach C", 9))
+  expect tab.texts(css(".sign")) == ["A 4/4", "B 2/2", "C 2/2", "D 2/2"]
+  expect tab.texts(css(".dial.met")) == ["2"]
+  tab.click(cell("Reach C", 11))
+  expect tab.texts(css(".field")) == ["Amina 4/10", "Idris 2/4", "Leila 4/4"]
+}
+
+test "solving plays the whole day, which can be run again and paused" {
+  tab = open_tab("/")
+  solve(tab)
+  wait(8s)
+  expect tab.texts(css(".field")) == ["Amina 10/10", "Idris 4/4", "Leila 4/4"]
+  tab.click("Run the day")
+  wait(2s)
+  tab.click("Pause")
+  wait(2s)
+  expect tab.texts(css(".timeline b")) == ["8:00"]
+}
