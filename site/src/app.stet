@@ -1,8 +1,10 @@
+import widgets/tooltips
 import ./game
 import ./grid/grid { Grid }
 import ./legend { Legend }
 import ./map/canal_map { CanalMap }
 import ./map/timeline { Timeline }
+import ./picker { Picker }
 import ./status { Status }
 
 view Page() {
@@ -12,8 +14,9 @@ view Page() {
         <h1>"Turns at the Sluice"</h1>
         <p>"The watering schedule is lost. Rebuild it from the shares and the gauges."</p>
       </hgroup>
+      <Picker/>
     </header>
-    <main>
+    <main key={game.id}>
       <section class="panel map" aria-label="The canal">
         <CanalMap/>
         <Timeline/>
@@ -24,5 +27,6 @@ view Page() {
         <Legend/>
       </section>
     </main>
+    <tooltips.Tooltips/>
   </div>
 }

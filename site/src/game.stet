@@ -1,11 +1,31 @@
 // The puzzle that's open, and the player's sheet for it.
+import router
+import storage
+import ./rules/progress { Progress }
 import ./rules/puzzles { Id, Puzzle }
 import ./rules/sheets { Sheet }
 
-pub var puzzle = Puzzle(Id { level: :spring, number: 1 })
-pub var sheet = Sheet(@puzzle.village)
+const first_puzzle = Id { level: :spring, number: 1 }
 
+live slot = storage.slot("progress", Progress {})
+
+pub live saved = @slot.value
+
+pub var id =
+  Id.parse(router.query("canal") else "") else Id.parse(@saved.last_opened) else first_puzzle
+
+pub live puzzle = Puzzle(@id)
 pub live village = @puzzle.village
+pub live sheet = @saved.sheet_for(@id, @village)
 pub live is_solved = @village.is_solved_by(@sheet.schedule, @puzzle.readings)
 
-pub fn write(take changed: Sheet) { @sheet = changed }
+pub fn open(chosen: Id) {
+  @id = chosen
+  @slot.change(it => it.last_opened = chosen.text())
+  router.replace("?canal={chosen.text()}")
+}
+
+pub fn write(changed: Sheet) {
+  (current, solves) = (@id, @village.is_solved_by(changed.schedule, @puzzle.readings))
+  @slot.change(it => it.keep(current, changed, solves))
+}

@@ -2,6 +2,7 @@
 import ./clock
 import ./game
 import ./narration
+import ./rules/puzzles { Id }
 import ./rules/sheets { Cell }
 import ./rules/strokes { Stroke }
 import ./rules/traces { Trace }
@@ -56,7 +57,7 @@ pub fn release() {
 }
 
 fn finish(finished: Stroke) {
-  var changed = game.sheet
+  var changed = copy game.sheet
   finished.apply(edit changed) catch refusal {
     farmer = game.village.farmers[finished.gate]
     @complaint =
@@ -90,7 +91,14 @@ pub fn let_go() {
 
 pub fn shut_gate(gate: Size) {
   let_go()
-  var changed = game.sheet
+  var changed = copy game.sheet
   changed.shut_gate(gate)
   game.write(changed)
+}
+
+pub fn open_puzzle(id: Id) {
+  let_go()
+  point_at(none)
+  game.open(id)
+  clock.show(0)
 }

@@ -17,5 +17,13 @@ live remark = if hand.complaint is some(text) {
 pub view Status() {
   <div class="remark tone-{@remark.tone.name}">
     <p role="status">{@remark.text}</p>
+    if game.is_solved {
+      <button
+        class="primary"
+        on.click={hand.open_puzzle(game.saved.next_unsolved(game.id.level, from: game.id.number))}
+      >
+        "Next canal"
+      </button>
+    }
   </div>
 }

@@ -21,6 +21,13 @@ pub type Number = Int where 1 <= it <= 9999
 // The same id always gives the same puzzle.
 pub data Id { level: Level, number: Number }
 
+pub fn Id.text(self) -> Text { "{@level.name}-{@number}" }
+
+pub fn Id.parse(text: Str) -> Id? {
+  (name, some(digits)) = text.cut('-') else return none
+  Id { level: try Level.from_name(name), number: try Number.of(try digits.to_int()) }
+}
+
 pub type Puzzle {
   pub readonly land: Land,
   pub readonly village: Village,

@@ -1,0 +1,69 @@
+import test_tabs { css, open_tab }
+import ./playing { cell, pick, row, solve }
+
+with test_tabs
+
+test "each puzzle keeps its own sheet, and a new visit returns to the last one" {
+  tab = open_tab("/")
+  pick(tab, "Idris", 8, 9)
+  tab.click("Next puzzle")
+  expect tab.address() == "/?canal=spring-2" and tab.count(css(".flowing")) == 0
+  tab.close()
+  again = open_tab("/")
+  expect again.texts(css(".numbers b")) == ["No. 2"]
+  again.click("Previous puzzle")
+  expect row(again, 1) == "..22...." and again.is_disabled("Previous puzzle")
+}
+
+test "a link opens its puzzle, and a broken one opens the first" {
+  linked = open_tab("/?canal=hamlet-12")
+  expect linked.texts(css(".numbers b")) == ["No. 12"] and linked.count(css(".gate")) == 4
+  broken = open_tab("/?canal={each("hamlet-0", "ocean-3", "valley", "valley-10000")}")
+  expect broken.texts(css(".share")) == ["10", "4", "4"]
+}
+
+test "a puzzle that's solved twice counts once, and stays solved" {
+  tab = open_tab("/")
+  solve(tab)
+  solve(tab)
+  expect tab.texts(css(".badge")) == ["1"]
+  tab.click("Next canal")
+  expect tab.texts(css(".numbers b")) == ["No. 2"]
+  tab.click("Previous puzzle")
+  tab.click("Clear Idris's turn")
+  expect tab.texts(css(".numbers b")) == ["No. 1 ✓"] and not tab.is_visible("Next canal")
+}
+
+test "a half-picked turn doesn't follow the player to a smaller canal" {
+  tab = open_tab("/?canal=valley-1")
+  tab.click(cell("Tariq", 19))
+  tab.click("Spring")
+  expect tab.count(css(".gate")) == 3 and tab.count(css(".stroked, .traced")) == 0
+}
+
+test "saved turns that break the rules are left out" {
+  tab = open_tab("/")
+  turns = [
+    `{"gate":0,"start":2,"hours":3}`,
+    `{"gate":1,"start":2,"hours":2}`,
+    `{"gate":2,"start":7,"hours":0}`,
+    `{"gate":9,"start":2,"hours":2}`,
+  ]
+  tab.store(:local, "progress", `{"sheets":{"spring-1":{"turns":[` + turns.join(",") + `]}}}`)
+  expect row(tab, 1) == "..22...." and tab.count(css(".flowing")) == 2
+}
+
+test "two tabs add to the same sheet, even in the middle of each other's turns" {
+  (one, other) = (open_tab("/"), open_tab("/"))
+  one.click(cell("Idris", 8))
+  pick(other, "Amina", 9, 13)
+  one.click(cell("Idris", 9))
+  expect row(one, 0) == "...22222" and row(other, 1) == "..22...."
+}
+
+test "the game can be played when the browser won't save it" {
+  tab = open_tab("/")
+  tab.set_storage_full(true)
+  solve(tab)
+  expect tab.is_visible("Next canal")
+}
