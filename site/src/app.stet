@@ -6,6 +6,7 @@ import ./map/canal_map { CanalMap }
 import ./map/timeline { Timeline }
 import ./picker { Picker }
 import ./status { Status }
+import ./toolbar { Toolbar }
 
 view Page() {
   <div class="page">
@@ -22,6 +23,7 @@ view Page() {
         <Timeline/>
       </section>
       <section class="panel desk" aria-label="Your schedule">
+        <Toolbar/>
         <Status/>
         <Grid/>
         <Legend/>

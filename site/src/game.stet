@@ -1,13 +1,17 @@
 // The puzzle that's open, and the player's sheet for it.
 import router
 import storage
+import extra/undo
 import ./rules/progress { Progress }
 import ./rules/puzzles { Id, Puzzle }
 import ./rules/sheets { Sheet }
 
 const first_puzzle = Id { level: :spring, number: 1 }
 
-live slot = storage.slot("progress", Progress {})
+pub var history = undo.History<Sheet>.new()
+
+// The history is forgotten when another tab saves, or Undo would erase that tab's work.
+live slot = storage.slot("progress", Progress {}, on.outside_change: @history.clear())
 
 pub live saved = @slot.value
 
@@ -21,11 +25,28 @@ pub live is_solved = @village.is_solved_by(@sheet.schedule, @puzzle.readings)
 
 pub fn open(chosen: Id) {
   @id = chosen
+  @history.clear()
   @slot.change(it => it.last_opened = chosen.text())
   router.replace("?canal={chosen.text()}")
 }
 
 pub fn write(changed: Sheet) {
+  if changed == @sheet { return }
+  @history.record(@sheet)
+  save(changed)
+}
+
+pub fn step_back() {
+  var earlier = copy @sheet
+  if @history.undo(edit earlier) { save(earlier) }
+}
+
+pub fn step_forward() {
+  var later = copy @sheet
+  if @history.redo(edit later) { save(later) }
+}
+
+fn save(changed: Sheet) {
   (current, solves) = (@id, @village.is_solved_by(changed.schedule, @puzzle.readings))
   @slot.change(it => it.keep(current, changed, solves))
 }

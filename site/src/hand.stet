@@ -3,10 +3,13 @@ import ./clock
 import ./game
 import ./narration
 import ./rules/puzzles { Id }
-import ./rules/sheets { Cell }
+import ./rules/sheets { Cell, Mark, Sheet }
 import ./rules/strokes { Stroke }
 import ./rules/traces { Trace }
 import ./rules/villages { Spot }
+
+// The mark that a stroke leaves, or none if it draws a turn.
+pub var pencil: Mark? = none
 
 pub var stroke: Stroke? = none
 pub var traced: Trace? = none
@@ -17,9 +20,12 @@ pub var complaint: Text? = none
 // The page draws this, so that the water follows a drag before it's let go.
 pub live sheet = if @stroke is some(stroke) { stroke.preview(game.sheet) } else { game.sheet }
 
-pub fn press(cell: Cell, across: F64) {
+pub fn press(cell: Cell, across: F64, mark: Mark?) {
   @complaint = none
-  if @stroke is some(stroke) and stroke.stage == :waiting and stroke.gate == cell.gate {
+  if mark is none
+      and @stroke is some(stroke)
+      and stroke.stage == :waiting
+      and stroke.gate == cell.gate {
     @stroke = Stroke { ..stroke, to: cell.hour, stage: :dragged }
     return
   }
@@ -29,7 +35,7 @@ pub fn press(cell: Cell, across: F64) {
     @stroke = none
     @complaint = narration.too_early(farmer)
   } else {
-    @stroke = strokes.begin(game.sheet, cell, across, none)
+    @stroke = strokes.begin(game.sheet, cell, across, mark)
   }
 }
 
@@ -97,8 +103,29 @@ pub fn shut_gate(gate: Size) {
 }
 
 pub fn open_puzzle(id: Id) {
-  let_go()
+  pick_up(none)
   point_at(none)
   game.open(id)
+  clock.show(0)
+}
+
+pub fn pick_up(mark: Mark?) {
+  let_go()
+  @pencil = mark
+}
+
+pub fn undo() {
+  let_go()
+  game.step_back()
+}
+
+pub fn redo() {
+  let_go()
+  game.step_forward()
+}
+
+pub fn start_over() {
+  let_go()
+  game.write(Sheet(game.village))
   clock.show(0)
 }

@@ -4,8 +4,8 @@
   display: flex;
   align-items: center;
   gap: 0.75rem;
-  min-height: 4.75rem;
-  padding: 0.4rem 0.9rem;
+  min-height: 4.4rem;
+  padding: 0.2rem 0.9rem;
   border-radius: 10px;
   background: color-mix(in srgb, var(--tone) 13%, var(--sheet));
 }

@@ -46,3 +46,9 @@
 .last::after { right: 0 }
 
 .sum { display: flex; align-items: center; justify-content: end; color: var(--muted-foreground); font-size: 0.8rem; white-space: nowrap }
+
+.mark { position: absolute; inset: 0; display: grid; place-items: center; color: var(--muted-foreground) }
+.mark-open { color: var(--foreground) }
+
+/* A mark under a turn moves to the corner, where it can still be checked against the turn. */
+.flowing + .mark { inset: 4px 3px auto auto; color: white; scale: 0.65; transform-origin: top right }

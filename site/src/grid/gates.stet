@@ -2,7 +2,7 @@
 import icons { Icon }
 import ../game
 import ../hand
-import ../rules/sheets { Cell }
+import ../rules/sheets { Cell, Mark }
 import ../rules/strokes { Stroke }
 import ../rules/turns { Farmer, Turn }
 import ../words
@@ -48,8 +48,15 @@ view GateCell(cell: Cell, farmer: Farmer, turn: Turn?, stroke: Stroke?) {
     class.uneven={@span is some(span) and farmer.share % span.hours != 0}
     role="gridcell"
     aria-label="{farmer.name} at {words.time(cell.hour)}"
-    aria-description={if @flow > 0 { "open, flow {@flow}" }}
-    on.pointerdown={if event.button == 0 { hand.press(cell, cells_across(event)) }}
+    aria-description={
+      if @flow > 0 {
+        some("open, flow {@flow}")
+      } else {
+        hand.sheet.marks.get(cell).map(mark => "marked {mark.name}")
+      }
+    }
+    on.pointerdown={press(event, cell)}
+    on.contextmenu.prevent={}
     on.pointermove={hand.move_to(cell_under(event, cell))}
     on.pointerup={hand.release()}
     on.pointercancel={hand.let_go()}
@@ -63,7 +70,21 @@ view GateCell(cell: Cell, farmer: Farmer, turn: Turn?, stroke: Stroke?) {
         "{@flow}"
       </span>
     }
+    if hand.sheet.marks.get(cell) is some(mark) {
+      <span class="mark mark-{mark.name}">
+        <Icon name={if mark == :shut { icons.x } else { icons.circle }}/>
+      </span>
+    }
   </div>
+}
+
+// The mouse's second button marks hours as shut, whichever tool is chosen.
+fn press(event: PointerEvent, cell: Cell) {
+  match event.button {
+    0 => hand.press(cell, cells_across(event), hand.pencil)
+    2 => hand.press(cell, cells_across(event), Mark.shut)
+    else => return
+  }
 }
 
 fn cells_across(event: PointerEvent) -> F64 { event.x / max(event.width, 1.0) }

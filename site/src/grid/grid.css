@@ -8,7 +8,7 @@
   -webkit-user-select: none;
 }
 
-.crowded { --gate-height: 2.15rem; --reach-height: 1.85rem }
+.crowded { --gate-height: 2.05rem; --reach-height: 1.75rem }
 
 .hours-grid :global(.line) {
   display: grid;

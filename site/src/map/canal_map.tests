@@ -12,6 +12,7 @@ test "the map names each reach and each field" {
 
 test "the map plays a new turn as far as its spill, and stops there" {
   tab = open_tab("/")
+  tab.set_frame_rate(10)
   pick(tab, "Idris", 8, 9)
   pick(tab, "Leila", 10, 11)
   wait(4s)
@@ -49,6 +50,7 @@ test "a click on a reach's cell shows that hour on the map" {
 
 test "solving plays the whole day, which can be run again and paused" {
   tab = open_tab("/")
+  tab.set_frame_rate(10)
   solve(tab)
   wait(8s)
   expect tab.texts(css(".field")) == ["Amina 10/10", "Idris 4/4", "Leila 4/4"]

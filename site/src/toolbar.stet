@@ -1,0 +1,62 @@
+import icons { Icon }
+import ./game
+import ./hand
+import ./rules/sheets { Mark }
+
+live gauges_met =
+  game.puzzle.readings.count(it => game.village.load(hand.sheet.schedule, it.spot) == it.flow)
+
+live spills = game.village.clashes(hand.sheet.schedule).size
+
+pub view Toolbar() {
+  <div class="toolbar">
+    <div class="segmented" role="group" aria-label="What to draw">
+      <Tool pencil={none} tip="Draw a farmer's turn"><Icon name={icons.droplet}/>"Water"</Tool>
+      <Tool pencil={Mark.shut} tip="Pencil in hours when a gate must be shut">
+        <Icon name={icons.x}/>"Shut"
+      </Tool>
+      <Tool pencil={Mark.open} tip="Pencil in hours when a gate must be open">
+        <Icon name={icons.circle}/>"Open"
+      </Tool>
+    </div>
+    <div class="history">
+      <button
+        class="ghost icon"
+        aria-label="Undo"
+        data-tip="Undo"
+        disabled={not game.history.can_undo()}
+        on.click={hand.undo()}
+      >
+        <Icon name={icons.undo_2}/>
+      </button>
+      <button
+        class="ghost icon"
+        aria-label="Redo"
+        data-tip="Redo"
+        disabled={not game.history.can_redo()}
+        on.click={hand.redo()}
+      >
+        <Icon name={icons.redo_2}/>
+      </button>
+      <button
+        class="ghost icon"
+        aria-label="Start over"
+        data-tip="Start over"
+        disabled={game.sheet.is_blank()}
+        on.click={hand.start_over()}
+      >
+        <Icon name={icons.eraser}/>
+      </button>
+    </div>
+    <p class="tally">
+      <span>"{@gauges_met} of {game.puzzle.readings.size} gauges"</span>
+      <span class.danger={@spills > 0}>{@spills.with_noun("spill", "spills")}</span>
+    </p>
+  </div>
+}
+
+view Tool(pencil: Mark?, tip: Str, children: view()) {
+  <button aria-pressed={hand.pencil == pencil} data-tip={tip} on.click={hand.pick_up(pencil)}>
+    children()
+  </button>
+}

@@ -1,0 +1,48 @@
+import test_tabs { css, open_tab }
+import ./playing { cell, pick, row }
+
+with test_tabs
+
+test "the tally counts matched gauges and spills" {
+  tab = open_tab("/")
+  expect tab.texts(css(".tally span")) == ["1 of 3 gauges", "0 spills"]
+  pick(tab, "Amina", 8, 9)
+  expect tab.texts(css(".tally span")) == ["0 of 3 gauges", "4 spills"]
+}
+
+test "pencil marks move no water, rub out, and outlast a reload" {
+  tab = open_tab("/")
+  tab.click("Shut")
+  tab.drag(cell("Idris", 8), cell("Idris", 10))
+  tab.click(cell("Idris", 9))
+  tab.click("Open")
+  tab.click(cell("Idris", 10))
+  tab.right_click(cell("Leila", 13))
+  tab.reload()
+  expect tab.count(css(".mark")) == 3 and tab.count(css(".flowing")) == 0
+  expect tab.count(css("#gate-1-2 .mark-shut, #gate-1-4 .mark-open, #gate-2-7 .mark-shut")) == 3
+}
+
+test "undo takes back each change, but not a refusal or a repeat" {
+  tab = open_tab("/")
+  pick(tab, "Idris", 8, 9)
+  pick(tab, "Idris", 8, 9)
+  pick(tab, "Idris", 8, 10)
+  tab.click("Start over")
+  expect row(tab, 1) == "........"
+  tab.click("Undo")
+  expect row(tab, 1) == "..22...."
+  tab.click("Undo")
+  expect row(tab, 1) == "........" and tab.is_disabled("Undo")
+  tab.click("Redo")
+  expect row(tab, 1) == "..22...."
+}
+
+test "undo reaches neither another puzzle nor another tab's work" {
+  (one, other) = (open_tab("/"), open_tab("/"))
+  pick(one, "Idris", 8, 9)
+  pick(other, "Amina", 9, 13)
+  expect one.is_disabled("Undo") and not other.is_disabled("Undo")
+  other.click("Next puzzle")
+  expect other.is_disabled("Undo")
+}
