@@ -1,6 +1,8 @@
 import widgets/tooltips
+import ./commands
 import ./game
 import ./grid/grid { Grid }
+import ./help { Controls, Rules }
 import ./legend { Legend }
 import ./map/canal_map { CanalMap }
 import ./map/timeline { Timeline }
@@ -9,13 +11,14 @@ import ./status { Status }
 import ./toolbar { Toolbar }
 
 view Page() {
-  <div class="page">
+  <div class="page" on.keydown={commands.press_key(event)}>
     <header>
       <hgroup>
         <h1>"Turns at the Sluice"</h1>
         <p>"The watering schedule is lost. Rebuild it from the shares and the gauges."</p>
       </hgroup>
       <Picker/>
+      <Controls/>
     </header>
     <main key={game.id}>
       <section class="panel map" aria-label="The canal">
@@ -29,6 +32,7 @@ view Page() {
         <Legend/>
       </section>
     </main>
+    <Rules/>
     <tooltips.Tooltips/>
   </div>
 }

@@ -6,6 +6,7 @@ import ../rules/sheets { Cell, Mark }
 import ../rules/strokes { Stroke }
 import ../rules/turns { Farmer, Turn }
 import ../words
+import ./cursor
 
 pub view GateRow(gate: Size, farmer: Farmer, turn: Turn?) {
   live stroke = if hand.stroke?.gate == gate { hand.stroke } else { none }
@@ -40,7 +41,7 @@ view GateCell(cell: Cell, farmer: Farmer, turn: Turn?, stroke: Stroke?) {
   live span = stroke?.span(game.sheet)
 
   <div
-    id="gate-{cell.gate}-{cell.hour}"
+    id={cursor.id_of(:gate(cell))}
     class="cell"
     class.early={cell.hour < farmer.distance()}
     class.traced={hand.traced?.has_cell(game.village, cell) else false}
@@ -55,6 +56,9 @@ view GateCell(cell: Cell, farmer: Farmer, turn: Turn?, stroke: Stroke?) {
         hand.sheet.marks.get(cell).map(mark => "marked {mark.name}")
       }
     }
+    tabindex={if cursor.place == :gate(cell) { 0 } else { -1 }}
+    on.focus={cursor.settle_on(:gate(cell))}
+    on.keydown={cursor.press_key(event)}
     on.pointerdown={press(event, cell)}
     on.contextmenu.prevent={}
     on.pointermove={hand.move_to(cell_under(event, cell))}

@@ -3,6 +3,7 @@ import ../game
 import ../hand
 import ../rules/villages { Spot }
 import ../words
+import ./cursor
 
 pub view ReachRow(reach: Size, capacity: Int) {
   <div class="line reach reach-{reach}" role="row">
@@ -29,7 +30,7 @@ view ReachCell(spot: Spot, capacity: Int) {
   live reading = game.puzzle.reading_at(spot)
 
   <div
-    id="reach-{spot.reach}-{spot.hour}"
+    id={cursor.id_of(:reach(spot))}
     class="cell"
     class.early={spot.hour < game.puzzle.land.first_hour(spot.reach)}
     class.clash={@load > capacity}
@@ -37,6 +38,9 @@ view ReachCell(spot: Spot, capacity: Int) {
     role="gridcell"
     aria-label="Reach {words.letter(spot.reach)} at {words.time(spot.hour)}"
     aria-description={describe(@load, capacity, @reading)}
+    tabindex={if cursor.place == :reach(spot) { 0 } else { -1 }}
+    on.focus={cursor.settle_on(:reach(spot))}
+    on.keydown={cursor.press_key(event)}
     on.pointermove={hand.point_at(:reach(spot))}
     on.click={hand.inspect(spot)}
   >

@@ -1,0 +1,32 @@
+// The keys that work anywhere on the page.
+import widgets/shortcuts { Command }
+import ./clock
+import ./hand
+import ./rules/sheets { Mark }
+
+pub type Action = water | shut | open | cancel | undo | redo | play
+
+pub const all: List<Command<Action>> = [
+  Command { id: Action.water, label: "Draw turns", keys: "1" },
+  Command { id: Action.shut, label: "Pencil in shut hours", keys: "2" },
+  Command { id: Action.open, label: "Pencil in open hours", keys: "3" },
+  Command { id: Action.cancel, label: "Cancel", keys: "escape" },
+  Command { id: Action.undo, label: "Undo", keys: "mod+z" },
+  Command { id: Action.redo, label: "Redo", keys: "mod+shift+z" },
+  Command { id: Action.play, label: "Run or pause the day", keys: "p" },
+]
+
+var listener = shortcuts.Listener()
+
+pub fn press_key(event: KeyEvent) {
+  chosen = @listener.press(event, all) else return
+  match chosen {
+    :water => hand.pick_up(none)
+    :shut => hand.pick_up(Mark.shut)
+    :open => hand.pick_up(Mark.open)
+    :cancel => hand.let_go()
+    :undo => hand.undo()
+    :redo => hand.redo()
+    :play => clock.play_or_pause()
+  }
+}

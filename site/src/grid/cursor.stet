@@ -1,0 +1,62 @@
+// The one cell of the grid that Tab stops at, and that the arrow keys move.
+import ../game
+import ../hand
+import ../rules/sheets { Cell, Mark }
+import ../rules/traces { Trace }
+import ../rules/villages { Spot }
+
+// The gates' rows come first, and then the reaches'.
+var row = 0
+var column = 0
+
+// The cursor may have been left on a larger puzzle.
+pub live place = place_at(@row, @column)
+
+fn place_at(wanted_row: Int, wanted_hour: Int) -> Trace {
+  (gates, reaches) = (game.village.farmers.size, game.village.capacities.size)
+  hour = wanted_hour.clamp(0, game.village.day - 1)
+  if wanted_row < gates { return :gate(Cell { gate: max(wanted_row, 0), hour }) }
+  :reach(Spot { reach: min(wanted_row - gates, reaches - 1), hour })
+}
+
+pub fn id_of(target: Trace) -> HtmlName {
+  match target {
+    :gate(cell) => "gate-{cell.gate}-{cell.hour}"
+    :reach(spot) => "reach-{spot.reach}-{spot.hour}"
+  }
+}
+
+pub fn settle_on(target: Trace) {
+  (@row, @column) = match target {
+    :gate(cell) => (Int(cell.gate), Int(cell.hour))
+    :reach(spot) => (game.village.farmers.size + spot.reach, Int(spot.hour))
+  }
+
+  if target is :gate(cell) { hand.move_to(cell) } else { hand.point_at(target) }
+}
+
+pub fn press_key(event: KeyEvent) {
+  if event.ctrl or event.meta or event.alt { return }
+  match (event.key, @place) {
+    ("ArrowLeft", _) => step(0, -1)
+    ("ArrowRight", _) => step(0, 1)
+    ("ArrowUp", _) => step(-1, 0)
+    ("ArrowDown", _) => step(1, 0)
+    ("Enter" | " ", :reach(spot)) => hand.inspect(spot)
+    ("Enter" | " ", :gate(cell)) => tap(event, cell, hand.pencil)
+    ("x", :gate(cell)) => tap(event, cell, Mark.shut)
+    ("o", :gate(cell)) => tap(event, cell, Mark.open)
+    ("Backspace" | "Delete", :gate(cell)) => hand.shut_gate(cell.gate)
+    else => return
+  }
+
+  event.prevent_default()
+}
+
+fn step(down: Int, right: Int) { Window.focus(id_of(place_at(@row + down, @column + right))) }
+
+fn tap(event: KeyEvent, cell: Cell, mark: Mark?) {
+  if event.repeat { return }
+  hand.press(cell, 0.5, mark)
+  hand.release()
+}
