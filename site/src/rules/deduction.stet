@@ -83,7 +83,7 @@ fn pair_sums(lefts: [Int], rights: [Int]) -> List<Int> {
 }
 
 // The loads that everyone but one farmer could put on a spot between them.
-fn loads_without(gate: Size, village: Village, options: Options, spot: Spot) -> List<Int> {
+pub fn loads_without(gate: Size, village: Village, options: Options, spot: Spot) -> List<Int> {
   require gate < options.size == village.farmers.size
   claim every schedule: Schedule {
     if is_among(schedule, options) {
