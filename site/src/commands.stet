@@ -3,8 +3,9 @@ import widgets/shortcuts { Command }
 import ./clock
 import ./hand
 import ./rules/sheets { Mark }
+import ./tutor/tutor
 
-pub type Action = water | shut | open | cancel | undo | redo | play
+pub type Action = water | shut | open | cancel | undo | redo | play | hint
 
 pub const all: List<Command<Action>> = [
   Command { id: Action.water, label: "Draw turns", keys: "1" },
@@ -14,6 +15,7 @@ pub const all: List<Command<Action>> = [
   Command { id: Action.undo, label: "Undo", keys: "mod+z" },
   Command { id: Action.redo, label: "Redo", keys: "mod+shift+z" },
   Command { id: Action.play, label: "Run or pause the day", keys: "p" },
+  Command { id: Action.hint, label: "Take a hint", keys: "h" },
 ]
 
 var listener = shortcuts.Listener()
@@ -24,9 +26,14 @@ pub fn press_key(event: KeyEvent) {
     :water => hand.pick_up(none)
     :shut => hand.pick_up(Mark.shut)
     :open => hand.pick_up(Mark.open)
-    :cancel => hand.let_go()
+    :cancel => if hand.stroke is none and hand.complaint is none {
+      tutor.dismiss()
+    } else {
+      hand.let_go()
+    }
     :undo => hand.undo()
     :redo => hand.redo()
+    :hint => hand.ask_for_hint()
     :play => clock.play_or_pause()
   }
 }

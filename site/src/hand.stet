@@ -7,15 +7,18 @@ import ./rules/sheets { Cell, Mark, Sheet }
 import ./rules/strokes { Stroke }
 import ./rules/traces { Trace }
 import ./rules/villages { Spot }
+import ./tutor/tutor
 
 // The mark that a stroke leaves, or none if it draws a turn.
 pub var pencil: Mark? = none
 
 pub var stroke: Stroke? = none
-pub var traced: Trace? = none
+var pointed_at: Trace? = none
 
 // Why the last thing that the player tried was refused.
 pub var complaint: Text? = none
+
+pub live traced = if @pointed_at is none { tutor.page?.trace } else { @pointed_at }
 
 // The page draws this, so that the water follows a drag before it's let go.
 pub live sheet = if @stroke is some(stroke) { stroke.preview(game.sheet) } else { game.sheet }
@@ -39,7 +42,7 @@ pub fn press(cell: Cell, across: F64, mark: Mark?) {
   }
 }
 
-pub fn point_at(trace: Trace?) { @traced = trace }
+pub fn point_at(trace: Trace?) { @pointed_at = trace }
 
 pub fn inspect(spot: Spot) {
   let_go()
@@ -128,4 +131,20 @@ pub fn start_over() {
   let_go()
   game.write(Sheet(game.village))
   clock.show(0)
+}
+
+pub fn ask_for_hint() {
+  let_go()
+  point_at(none)
+  tutor.ask()
+  if @traced is some(:reach(spot)) { clock.show(spot.hour) }
+}
+
+pub fn follow_hint() {
+  lesson = tutor.lesson else return
+  let_go()
+  var changed = copy game.sheet
+  gate = lesson.hint.apply(edit changed)
+  game.write(changed)
+  follow_water(gate)
 }

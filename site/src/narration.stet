@@ -3,9 +3,13 @@ import ./rules/turns { Farmer, Hours, Refusal }
 import ./rules/villages { Reading, Schedule, Spot, Village }
 import ./words { letter, listed, time }
 
-pub type Tone = plain | trouble | triumph
+pub type Tone = plain | advice | trouble | triumph
 
 pub data Remark { text: Text, tone: Tone = :plain }
+
+pub fn half_picked(farmer: Farmer, hour: Int) -> Text {
+  "One end of {farmer.name}'s turn is the hour from {time(hour)}. Now pick the other end."
+}
 
 pub fn too_early(farmer: Farmer) -> Text {
   "Water takes {farmer.distance().with_noun("hour", "hours")} to get to {farmer.name}, "
@@ -40,7 +44,9 @@ pub fn progress(village: Village, readings: [Reading], schedule: Schedule) -> Re
   unset = schedule.count(turn => turn is none)
   if unset == schedule.size {
     return Remark {
-      text: "Drag along a farmer's row to open their gate. Make the water match every brass gauge, and let no reach spill.",
+      text: "Drag along a farmer's row to open their gate. "
+        + "Match every gauge below, and let no reach spill. "
+        + "If you're unsure where to start, take a hint.",
     }
   }
 

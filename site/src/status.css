@@ -3,13 +3,15 @@
   --tone: #3d9cc0;
   display: flex;
   align-items: center;
-  gap: 0.75rem;
+  gap: 0.4rem;
   min-height: 4.4rem;
   padding: 0.2rem 0.9rem;
   border-radius: 10px;
   background: color-mix(in srgb, var(--tone) 13%, var(--sheet));
 }
 
+.tone-advice { --tone: #e9a800 }
+.next { min-width: 6rem }
 .tone-trouble { --tone: var(--spill) }
 .tone-triumph { --tone: #2fa84f; font-weight: 600 }
 p { flex: 1; margin: 0; font-size: 0.95rem; line-height: 1.35 }

@@ -1,29 +1,54 @@
+// The one remark above the grid, and the button that goes on from it.
+import icons { Icon }
 import ./game
 import ./hand
 import ./narration { Remark }
-import ./words
+import ./rules/hints { Hint }
+import ./tutor/tutor
 
-live remark = if hand.complaint is some(text) {
-  Remark { text, tone: :trouble }
-} else if hand.stroke is some(stroke) and stroke.stage == :waiting {
-  name = game.village.farmers[stroke.gate].name
-  Remark {
-    text: "One end of {name}'s turn is the hour from {words.time(stroke.from)}. Now pick the other end.",
+live remark = most_pressing_remark()
+
+fn most_pressing_remark() -> Remark {
+  if hand.complaint is some(text) { return Remark { text, tone: :trouble } }
+  if hand.stroke is some(stroke) and stroke.stage == :waiting {
+    return Remark { text: narration.half_picked(game.village.farmers[stroke.gate], stroke.from) }
   }
-} else {
+
+  if tutor.page is some(page) { return Remark { text: page.text, tone: :advice } }
   narration.progress(game.village, game.puzzle.readings, hand.sheet.schedule)
+}
+
+table remedy(hint: Hint) -> Str {
+  :wrong_turn(_) => "Clear it"
+  :wrong_mark(_) => "Rub it out"
+  :argument(_)   => "Fill it in"
+}
+
+fn next_label() -> Text {
+  if game.is_solved { return "Next canal" }
+  lesson = tutor.lesson else return "Hint"
+  if tutor.pages_left > 0 { "Go on" } else { remedy(lesson.hint) }
+}
+
+fn go_on() {
+  if game.is_solved {
+    hand.open_puzzle(game.saved.next_unsolved(game.id.level, from: game.id.number))
+  } else if tutor.lesson is not none and tutor.pages_left == 0 {
+    hand.follow_hint()
+  } else {
+    hand.ask_for_hint()
+  }
 }
 
 pub view Status() {
   <div class="remark tone-{@remark.tone.name}">
     <p role="status">{@remark.text}</p>
-    if game.is_solved {
-      <button
-        class="primary"
-        on.click={hand.open_puzzle(game.saved.next_unsolved(game.id.level, from: game.id.number))}
-      >
-        "Next canal"
+    if tutor.lesson is not none {
+      <button class="ghost icon" aria-label="Put the hint away" on.click={tutor.dismiss()}>
+        <Icon name={icons.x}/>
       </button>
     }
+    // It's all one button, so that it keeps the focus from one page of a hint to the next.
+    <button class="next" class.primary={game.is_solved} on.click={go_on()}>{next_label()}</button>
   </div>
 }

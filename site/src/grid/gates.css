@@ -52,3 +52,6 @@
 
 /* A mark under a turn moves to the corner, where it can still be checked against the turn. */
 .flowing + .mark { inset: 4px 3px auto auto; color: white; scale: 0.65; transform-origin: top right }
+
+.hinted { background: color-mix(in srgb, var(--brass) 22%, transparent); color: light-dark(#8a6410, var(--brass)) }
+.hinted.mark-open { background: color-mix(in srgb, var(--brass) 55%, transparent); color: var(--foreground) }

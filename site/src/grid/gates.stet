@@ -5,6 +5,7 @@ import ../hand
 import ../rules/sheets { Cell, Mark }
 import ../rules/strokes { Stroke }
 import ../rules/turns { Farmer, Turn }
+import ../tutor/tutor
 import ../words
 import ./cursor
 
@@ -38,6 +39,8 @@ pub view GateRow(gate: Size, farmer: Farmer, turn: Turn?) {
 
 view GateCell(cell: Cell, farmer: Farmer, turn: Turn?, stroke: Stroke?) {
   live flow = turn?.flow_at(cell.hour) else 0
+  live hinted = tutor.mark_for(cell)
+  live mark: Mark? = if @hinted is none { hand.sheet.marks.get(cell) } else { @hinted }
   live span = stroke?.span(game.sheet)
 
   <div
@@ -50,11 +53,7 @@ view GateCell(cell: Cell, farmer: Farmer, turn: Turn?, stroke: Stroke?) {
     role="gridcell"
     aria-label="{farmer.name} at {words.time(cell.hour)}"
     aria-description={
-      if @flow > 0 {
-        some("open, flow {@flow}")
-      } else {
-        hand.sheet.marks.get(cell).map(mark => "marked {mark.name}")
-      }
+      if @flow > 0 { some("open, flow {@flow}") } else { @mark.map(it => "marked {it.name}") }
     }
     tabindex={if cursor.place == :gate(cell) { 0 } else { -1 }}
     on.focus={cursor.settle_on(:gate(cell))}
@@ -74,8 +73,8 @@ view GateCell(cell: Cell, farmer: Farmer, turn: Turn?, stroke: Stroke?) {
         "{@flow}"
       </span>
     }
-    if hand.sheet.marks.get(cell) is some(mark) {
-      <span class="mark mark-{mark.name}">
+    if @mark is some(mark) {
+      <span class="mark mark-{mark.name}" class.hinted={@hinted is not none}>
         <Icon name={if mark == :shut { icons.x } else { icons.circle }}/>
       </span>
     }

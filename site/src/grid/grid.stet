@@ -13,7 +13,7 @@ pub view Grid() {
     role="grid"
     aria-label="Schedule"
     style.--hours={game.village.day}
-    on.pointerleave={hand.point_at(none)}
+    on.pointerleave={if not event.touch { hand.point_at(none) }}
   >
     <Hours title="Gate" measure="share" tail="flow × hours"/>
     for gate, farmer in game.village.farmers key gate {

@@ -76,3 +76,25 @@ pub fn certainty(turns: [Turn], hour: Int) -> Mark? {
   if turns.all(turn => turn.covers(hour)) { return :open }
   if turns.any(turn => turn.covers(hour)) { none } else { :shut }
 }
+
+// Does what the hint advises, and returns the gate that it's about.
+pub fn Hint.apply(self, edit sheet: Sheet) -> Size {
+  match self {
+    :wrong_turn(gate) => {
+      sheet.shut_gate(gate)
+      gate
+    }
+    :wrong_mark(cell) => {
+      sheet.set_mark(cell, none)
+      cell.gate
+    }
+    :argument(argument) => {
+      turn = argument.options_after(argument.steps.size, sheet.village)[argument.gate][0]
+      sheet.open_gate(argument.gate, turn.start, turn.hours) catch _ {
+        panic("an option is always a possible turn")
+      }
+
+      argument.gate
+    }
+  }
+}

@@ -1,0 +1,63 @@
+import test_tabs { css, open_tab }
+import ../playing { cell, pick, remark, row }
+
+with test_tabs
+
+test "a hint explains a turn a step at a time, and fills it in only when asked" {
+  tab = open_tab("/")
+  tab.click("Hint")
+  expect remark(tab)
+    == "Look at Amina. The narrowest reach on the way holds 2, "
+      + "so a share of 10 only fits the day as 2 × 5h."
+  tab.click("Go on")
+  expect remark(tab)
+    == "Reach B read 0 at 7:00, so Amina's gate is shut at 8:00. "
+      + "That leaves one turn: 2 an hour from 9:00 until 14:00."
+  expect tab.count(css("#reach-1-1.traced, #gate-0-2.traced .mark-shut")) == 2
+  expect tab.count(css(".farmer-0 .mark-open")) == 5 and row(tab, 0) == "........"
+  tab.click("Fill it in")
+  expect row(tab, 0) == "...22222" and tab.count(css(".mark")) == 0
+  tab.click("Undo")
+  expect tab.is_visible("Hint")
+}
+
+test "a hint allows for other farmers' water" {
+  tab = open_tab("/")
+  for label in ["Hint", "Go on", "Fill it in", "Hint", "Go on", "Fill it in", "Hint", "Go on"] {
+    tab.click(label)
+  }
+
+  expect remark(tab)
+    == "Reach C read 2 at 9:00, and others could account for none of it, "
+      + "so Idris's gate takes 2 at 10:00. Idris has 2 possible turns left."
+  tab.click("Go on")
+  expect remark(tab).starts_with(
+    "Reach A holds 4, and at 7:00 others need at least 4, so Idris's gate is shut at 9:00."
+  )
+  tab.click("Fill it in")
+  expect tab.is_visible("Next canal")
+}
+
+test "a hint clears up mistakes first" {
+  tab = open_tab("/")
+  pick(tab, "Idris", 8, 9)
+  tab.right_click(cell("Leila", 9))
+  tab.click("Hint")
+  expect remark(tab) == "Idris's turn isn't the one in the lost schedule."
+  tab.click("Clear it")
+  tab.click("Hint")
+  expect remark(tab) == "Your mark for Leila at 9:00 is mistaken."
+  tab.click("Rub it out")
+  expect tab.count(css(".flowing, .mark")) == 0
+}
+
+test "a hint stays through penciling, but not through Escape or a change of puzzle" {
+  tab = open_tab("/")
+  tab.press("h")
+  tab.press_in(cell("Amina", 8), "x")
+  expect tab.is_visible("Go on")
+  tab.press("escape")
+  tab.click("Hint")
+  tab.click("Next puzzle")
+  expect not tab.is_visible("Go on")
+}
