@@ -8,4 +8,16 @@ hgroup p { margin: 0; color: var(--muted-foreground) }
 main { display: grid; grid-template-columns: minmax(0, 5fr) minmax(0, 7fr); gap: 1.25rem; align-items: start }
 .panel { border: 1px solid var(--rule); border-radius: 14px; background: var(--sheet); box-shadow: 0 2px 10px #5b3a1c12 }
 .map { position: sticky; top: 1rem; overflow: hidden }
-.desk { padding: 0.75rem 1rem }
+.desk { container-type: inline-size; padding: 0.75rem 1rem }
+
+@media (max-width: 62rem) {
+  main { grid-template-columns: minmax(0, 1fr); gap: 0.75rem }
+  .map { position: static; justify-self: center; width: 100%; max-width: 30rem }
+}
+
+@media (max-width: 40rem) {
+  .page { padding: 0.75rem 0.4rem }
+  header { gap: 0.4rem 0.25rem }
+  h1 { font-size: 1.6rem }
+  .desk { padding: 0.5rem 0.4rem }
+}

@@ -15,3 +15,13 @@
 .tone-trouble { --tone: var(--spill) }
 .tone-triumph { --tone: #2fa84f; font-weight: 600 }
 p { flex: 1; margin: 0; font-size: 0.95rem; line-height: 1.35 }
+
+@container (max-width: 44rem) {
+  .remark { min-height: 5.2rem }
+  p { font-size: 0.85rem }
+}
+
+@container (max-width: 34rem) {
+  .remark { flex-wrap: wrap; align-content: space-between; justify-content: end; gap: 0; min-height: 8.5rem; padding: 0.5rem 0.6rem }
+  p { flex-basis: 100% }
+}

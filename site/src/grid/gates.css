@@ -55,3 +55,16 @@
 
 .hinted { background: color-mix(in srgb, var(--brass) 22%, transparent); color: light-dark(#8a6410, var(--brass)) }
 .hinted.mark-open { background: color-mix(in srgb, var(--brass) 55%, transparent); color: var(--foreground) }
+
+@container (max-width: 46rem) {
+  .first::before, .last::after { background: none }
+}
+
+@container (max-width: 34rem) {
+  .who { padding-right: 0.2rem }
+  .name { min-width: 0 }
+  .name small { font-size: 0.6rem; letter-spacing: -0.03em }
+  .share { min-width: 1.25rem }
+  .sum span { display: none }
+  .sum button { width: 1.4rem; min-width: 0 }
+}

@@ -35,3 +35,12 @@ small { color: inherit; font-size: 0.7rem; font-weight: 400 }
   border-radius: 5px;
   pointer-events: none;
 }
+
+@container (max-width: 46rem) {
+  .crowded .hour small { display: none }
+}
+
+@container (max-width: 34rem) {
+  .hours-grid { --head-width: 4.3rem; --tail-width: 1.4rem; --gate-height: 2.4rem; --reach-height: 1.75rem; font-size: 0.8rem }
+  .hour small, .tail, .corner small { display: none }
+}

@@ -5,6 +5,7 @@ const column_width = 58.0
 const row_height = 90.0
 const sky_height = 140.0
 const margin = 72.0
+const enough_room = 45.0
 
 pub data Point { x: F64, y: F64 }
 
@@ -16,6 +17,8 @@ pub data Frame { left: F64, top: F64, width: F64, height: F64 }
 pub fn Point.text(self) -> Text { "{@x.to_fixed(1)} {@y.to_fixed(1)}" }
 
 pub fn Point.distance_to(self, other: Point) -> F64 { (other.x - @x).hypot(other.y - @y) }
+
+fn Point.moved(self, right: F64, down: F64) -> Point { Point { x: @x + right, y: @y + down } }
 
 fn Point.toward(self, other: Point, part: F64) -> Point {
   Point { x: @x + (other.x - @x) * part, y: @y + (other.y - @y) * part }
@@ -72,26 +75,49 @@ pub fn frame_of(land: Land) -> Frame {
   Frame { left: (left + right - width) / 2.0, top: -sky_height, width, height }
 }
 
-// Where each reach's sign stands: on whichever bank has more room.
+// Where each reach's sign stands: wherever along its banks has the most room.
 pub fn sign_places(land: Land) -> List<Point> {
-  curves = land.channels.map(curve_of)
-  middles = (curves + land.plots.map(plot => ditch_to(plot, land))).map(curve => curve.at(0.5))
   var places = List<Point>()
-  for curve in curves {
-    var taken = middles.filter(middle => middle != curve.at(0.5))
-    taken.extend(places)
+  for curve in land.channels.map(curve_of) {
+    var taken = obstacles(land, curve)
+    for place in places {
+      taken.extend([place.moved(-12.0, 0.0), place.moved(12.0, 0.0)])
+    }
 
     // A sign is wider than it's tall, so it can stand closer to a reach that runs across the map.
-    distance = if curve.from.y == curve.to.y { 25.0 } else { 38.0 }
-    (near, far) = (curve.beside(0.5, distance), curve.beside(0.5, -distance))
-    places.push(if room_at(near, taken) >= room_at(far, taken) { near } else { far })
+    distance = if curve.from.y == curve.to.y { 25.0 } else { 36.0 }
+    var best = curve.beside(0.5, distance)
+    for part in [0.5, 0.35, 0.65] {
+      for place in [curve.beside(part, distance), curve.beside(part, -distance)] {
+        if room_at(place, taken) > room_at(best, taken) { best = place }
+      }
+    }
+
+    places.push(best)
   }
 
   places
 }
 
+// Points along the other reaches and the ditches, and down the sides of the fields.
+fn obstacles(land: Land, own: Curve) -> List<Point> {
+  curves = land.channels.map(curve_of) + land.plots.map(plot => ditch_to(plot, land))
+  var points = List<Point>()
+  for curve in curves.filter(other => other != own) {
+    for part in [0.2, 0.5, 0.8] { points.push(curve.at(part)) }
+  }
+
+  for plot in land.plots {
+    for right in [-44.0, 44.0] {
+      for down in [-24.0, 6.0, 36.0] { points.push(center(plot.tile).moved(right, down)) }
+    }
+  }
+
+  points
+}
+
 fn room_at(point: Point, taken: [Point]) -> F64 {
-  var room = F64.max_value()
+  var room = enough_room
   for other in taken { room = min(room, point.distance_to(other)) }
   room
 }

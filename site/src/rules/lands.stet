@@ -61,7 +61,8 @@ fn Land.openings(self, longest_route: Int) -> List<Channel> {
     if @route_to(reach).size < longest_route { joints.push(channel.to) }
   }
 
-  free = @free_tiles()
+  // A joint in the crook of the canal would leave no room for the signs.
+  free = @free_tiles().filter(tile => @channels.count(it => it.to.touches(tile)) <= 2)
   joints.flat_map(from => {
     free.filter(to => to.touches(from) and to.row >= from.row).map(to => Channel { from, to })
   })
