@@ -9,6 +9,7 @@
 .layers { position: absolute; inset: 0; display: flex; flex-direction: column-reverse; opacity: 0.4 }
 .layers div { background: var(--farmer) }
 .load { position: relative; font-size: 0.85rem }
+.sent { position: absolute; right: 1px; bottom: 1px; color: inherit; font-size: 0.65rem; font-weight: 700; line-height: 1 }
 
 .clash { background: var(--spill); color: white; font-weight: 700 }
 .clash .layers { display: none }
@@ -20,6 +21,7 @@
 @container (max-width: 34rem) {
   .which { padding-right: 0.2rem }
   .capacity { min-width: 1.25rem }
+  .sent { right: 0; bottom: -2px; border-radius: 3px; background: var(--sheet); color: var(--foreground) }
   .served { gap: 1px; padding-left: 4px }
   .served i { width: 5px; height: 5px }
 }

@@ -54,6 +54,7 @@ view ReachCell(spot: Spot, capacity: Int) {
     </div>
     if @reading is some(flow) {
       <b class="gauge" class.met={@load == flow} class.exceeded={@load > flow}>"{flow}"</b>
+      if @load > 0 and @load != flow { <small class="sent">"{@load}"</small> }
     } else if @load > 0 {
       <span class="load">"{@load}"</span>
     }

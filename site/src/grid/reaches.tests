@@ -26,7 +26,7 @@ test "a gauge shows whether it's matched or exceeded" {
   pick(tab, "Idris", 9, 10)
   pick(tab, "Amina", 8, 12)
   expect tab.texts(css(".cell .met")) == ["2"] and tab.count(css("#reach-2-3 .met")) == 1
-  expect tab.texts(css(".cell .exceeded")) == ["0"]
+  expect tab.texts(css(".cell .exceeded")) == ["0"] and tab.texts(css(".sent")) == ["2"]
 }
 
 test "a clash is shown upstream, at the hour when the two waters meet" {
