@@ -30,8 +30,10 @@ fn next_label() -> Text {
   if tutor.pages_left > 0 { "Go on" } else { remedy(lesson.hint) }
 }
 
-fn go_on() {
+fn go_on(event: PointerEvent) {
   if game.is_solved {
+    // The first click of a double click may be what solved it.
+    if event.click_count > 1 { return }
     hand.open_puzzle(game.saved.next_unsolved(game.id.level, from: game.id.number))
   } else if tutor.lesson is not none and tutor.pages_left == 0 {
     hand.follow_hint()
@@ -49,6 +51,6 @@ pub view Status() {
       </button>
     }
     // It's all one button, so that it keeps the focus from one page of a hint to the next.
-    <button class="next" class.primary={game.is_solved} on.click={go_on()}>{next_label()}</button>
+    <button class="next" class.primary={game.is_solved} on.click={go_on(event)}>{next_label()}</button>
   </div>
 }

@@ -14,3 +14,18 @@ pub fn listed(items: [Text], joiner: Str) -> Text {
   if items.size < 2 { return items.join("") }
   "{items[..items.size - 1].join(", ")} {joiner} {items[items.size - 1]}"
 }
+
+// Offers some different numbers, in rising order, as in "1 or 3" or "2 to 5".
+pub fn amounts(numbers: [Int]) -> Text {
+  if numbers.size > 2 {
+    (least, most) = (numbers[0], numbers[numbers.size - 1])
+    if most - least == numbers.size - 1 { return "{least} to {most}" }
+  }
+
+  listed(numbers.map(number => "{number}"), "or")
+}
+
+expect amounts([2]) == "2"
+expect amounts([2, 3]) == "2 or 3"
+expect amounts([0, 1, 3]) == "0, 1 or 3"
+expect amounts([2, 3, 4]) == "2 to 4"

@@ -4,7 +4,7 @@ import ../rules/hints { Argument, Hint }
 import ../rules/traces { Trace }
 import ../rules/turns { Farmer, Turn }
 import ../rules/villages { Village }
-import ../words { letter, listed, time }
+import ../words { amounts, letter, listed, time }
 
 // `known` has the turns that are still possible by the end of the page.
 pub data Page { text: Text, trace: Trace? = none, known: Options = [] }
@@ -53,15 +53,16 @@ fn evidence(step: Step, known: Options, village: Village) -> Text {
   gauge = "Reach {letter(spot.reach)} read {flow} at {time(spot.hour)}"
   is_shared = village.farmers.count(farmer => farmer.route.has(spot.reach)) > 1
   if flow == 0 or not is_shared { return gauge }
-  parts = others.filter(load => load <= flow).map(load => if load == 0 { "none" } else { "{load}" })
-  "{gauge}, and others could account for {listed(parts, "or")} of it"
+  parts = others.filter(load => load <= flow)
+  if parts == [0] { return "{gauge}, and others could account for none of it" }
+  "{gauge}, and others could account for {amounts(parts)} of it"
 }
 
 fn inference(step: Step, farmer: Farmer, turns: [Turn]) -> Text {
   spot = step.clue.spot
   delay = farmer.delay_from(spot.reach) else panic("a step is about a reach on the farmer's route")
   flows = deduction.possible_flows(farmer, turns, spot).sorted()
-  deed = if flows == [0] { "is shut" } else { "takes {listed(flows.map(flow => "{flow}"), "or")}" }
+  deed = if flows == [0] { "is shut" } else { "takes {amounts(flows)}" }
   "{farmer.name}'s gate {deed} at {time(spot.hour + delay)}"
 }
 

@@ -61,3 +61,10 @@ test "a hint stays through penciling, but not through Escape or a change of puzz
   tab.click("Next puzzle")
   expect not tab.is_visible("Go on")
 }
+
+test "a double click on the last hint doesn't skip the ending" {
+  tab = open_tab("/")
+  for _ in 0..9 { tab.click(css(".next")) }
+  tab.double_click("Fill it in")
+  expect tab.texts(css(".numbers b")) == ["No. 1 ✓"]
+}
