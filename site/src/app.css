@@ -5,14 +5,24 @@ hgroup { margin-right: auto }
 h1 { margin: 0; font-size: 1.9rem; line-height: 1.1 }
 hgroup p { margin: 0; color: var(--muted-foreground) }
 
-main { display: grid; grid-template-columns: minmax(0, 5fr) minmax(0, 7fr); gap: 1.25rem; align-items: start }
+main {
+  display: grid;
+  grid-template: "map desk" auto "guide desk" 1fr / minmax(0, 5fr) minmax(0, 7fr);
+  gap: 0.9rem 1.25rem;
+  align-items: start;
+}
+
+/* A short grid leaves room for the rules beneath it. */
+main.short { grid-template-areas: "map desk" "map guide" }
+
 .panel { border: 1px solid var(--rule); border-radius: 14px; background: var(--sheet); box-shadow: 0 2px 10px #5b3a1c12 }
-.map { position: sticky; top: 1rem; overflow: hidden }
-.desk { container-type: inline-size; padding: 0.75rem 1rem }
+.map { grid-area: map; overflow: hidden }
+.guide { grid-area: guide }
+.desk { grid-area: desk; container-type: inline-size; padding: 0.75rem 1rem }
 
 @media (max-width: 62rem) {
-  main { grid-template-columns: minmax(0, 1fr); gap: 0.75rem }
-  .map { position: static; justify-self: center; width: 100%; max-width: 30rem }
+  main, main.short { grid-template: "map" "desk" "guide" / minmax(0, 1fr); gap: 0.75rem }
+  .map { justify-self: center; width: 100%; max-width: 30rem }
 }
 
 @media (max-width: 40rem) {

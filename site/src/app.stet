@@ -20,7 +20,7 @@ view Page() {
       <Picker/>
       <Controls/>
     </header>
-    <main key={game.id}>
+    <main key={game.id} class.short={game.id.level == :spring}>
       <section class="panel map" aria-label="The canal">
         <CanalMap/>
         <Timeline/>
@@ -31,8 +31,8 @@ view Page() {
         <Grid/>
         <Legend/>
       </section>
+      <div class="guide"><Rules/></div>
     </main>
-    <Rules/>
     <tooltips.Tooltips/>
   </div>
 }

@@ -23,11 +23,17 @@ pub live village = @puzzle.village
 pub live sheet = @saved.sheet_for(@id, @village)
 pub live is_solved = @village.is_solved_by(@sheet.schedule, @puzzle.readings)
 
+// The address always names the puzzle, so that it can be sent to a friend.
+task keep_address {
+  restart on @id
+
+  router.replace("?canal={@id.text()}")
+}
+
 pub fn open(chosen: Id) {
   @id = chosen
   @history.clear()
   @slot.change(it => it.last_opened = chosen.text())
-  router.replace("?canal={chosen.text()}")
 }
 
 pub fn write(changed: Sheet) {

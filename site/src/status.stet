@@ -51,6 +51,8 @@ pub view Status() {
       </button>
     }
     // It's all one button, so that it keeps the focus from one page of a hint to the next.
-    <button class="next" class.primary={game.is_solved} on.click={go_on(event)}>{next_label()}</button>
+    <button class="next" class.primary={game.is_solved} on.click={go_on(event)}>
+      {next_label()}
+    </button>
   </div>
 }
