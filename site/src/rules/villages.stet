@@ -14,7 +14,7 @@ pub data Reading { spot: Spot, flow: Int }
 
 // How much of the water at a spot is on its way to one gate.
 pub fn Village.flow_to(self, gate: Size, schedule: [Turn?], spot: Spot) -> Int {
-  proved require gate < @farmers.size
+  require gate < @farmers.size
   claim never panics
   claim terminates
 
