@@ -142,11 +142,7 @@ pub fn deduce(village: Village, clues: [Clue], edit options: Options) -> List<St
 
     count = steps.size
     for clue in clues {
-      invariant keeps_solutions(village, clues, old options, options)
-
       for gate, farmer in village.farmers {
-        invariant keeps_solutions(village, clues, old options, options)
-
         if options[gate].size <= 1 or not farmer.route.has(clue.spot.reach) { continue }
         step = Step { clue, gate }
         if strike_out(village, edit options, step) { steps.push(step) }

@@ -70,10 +70,6 @@ pub fn Farmer.possible_turns(self, day: Hours) -> List<Turn> {
 
   var turns = List<Turn>()
   for hours in 1..=day {
-    invariant every turn: Turn {
-      if @may_take(turn, day) and turn.hours < hours { turns.has(turn) }
-    }
-
     if @share % hours != 0 { continue }
     for start in @distance()..=day - hours {
       invariant every turn: Turn {

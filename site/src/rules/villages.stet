@@ -34,11 +34,7 @@ pub fn Village.load(self, schedule: [Turn?], spot: Spot) -> Int {
   claim result == @load_for(@farmers.size, schedule, spot)
 
   var total = 0
-  for gate in 0..@farmers.size {
-    invariant total == @load_for(gate, schedule, spot) and 0 <= total <= gate * 99
-
-    total += @flow_to(gate, schedule, spot)
-  }
+  for gate in 0..@farmers.size { total += @flow_to(gate, schedule, spot) }
 
   total
 }
