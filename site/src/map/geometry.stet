@@ -126,7 +126,7 @@ fn room_at(point: Point, taken: [Point]) -> F64 {
 pub fn open_country(land: Land, frame: Frame) -> List<Tile> {
   columns = (frame.width / column_width).to_int_clamped(0, 99)
   rows = ((frame.top + frame.height) / row_height).floor().to_int_clamped(0, 99)
-  wider = Land { ..land, tiles: lands.lattice(columns, rows) }
+  free = lands.lattice(columns, rows).filter(tile => land.is_free(tile))
   middle = frame.left + frame.width / 2.0
-  wider.free_tiles().filter(tile => (center(tile).x - middle).abs() < (frame.width - margin) / 2.0)
+  free.filter(tile => (center(tile).x - middle).abs() < (frame.width - margin) / 2.0)
 }
