@@ -34,10 +34,40 @@ pub type Puzzle {
   pub readonly readings: List<Reading>,
   pub readonly answer: Schedule,
 }
+  claim is_built_on(@village, @land)
   claim @village.is_solved_by(@answer, @readings)
   claim every other: Schedule {
     if @village.is_solved_by(other, @readings) { other == @answer }
   }
+
+// The loads are worked out for the same reaches and routes that the map draws.
+pub spec fn is_built_on(village: Village, land: Land) -> Bool {
+  village.capacities.size == land.channels.size
+    and village.farmers.size == land.plots.size
+    and every gate, farmer in village.farmers { farmer.route == land.plots[gate].route }
+}
+
+// Rule 2: what a gate takes has spent one hour in each reach between it and the sluice, in order,
+// and has been nowhere else.
+pub proof fn water_takes_an_hour_a_reach(
+  puzzle: Puzzle,
+  schedule: Schedule,
+  gate: Size,
+  spot: Spot,
+) {
+  require gate < puzzle.land.plots.size == schedule.size
+
+  spec route = puzzle.land.plots[gate].route
+  spec flow = puzzle.village.flow_to(gate, schedule, spot)
+  claim if schedule[gate] is none or not route.has(spot.reach) { flow == 0 }
+  claim every leg in 0..route.size {
+    if route[leg] == spot.reach and schedule[gate] is some(turn) {
+      flow == turn.taken_at(spot.hour - leg + route.size)
+    }
+  }
+
+  lands.no_reach_is_passed_twice(route, puzzle.land.channels)
+}
 
 const names: List<Text> = ["Amina", "Idris", "Leila", "Omar", "Zahra", "Yusuf", "Nura", "Tariq"]
 
@@ -73,9 +103,11 @@ fn extent_of(level: Level) -> Extent {
 
 // Gives each plot a farmer and a turn, and then narrows the reaches to suit.
 fn settle(land: Land, level: Level, edit rng: Rng) -> (Village, Schedule)? {
+  claim if result is some((village, _)) { is_built_on(village, land) }
+
   var village = Village {
     day: level.day,
-    capacities: List.filled(level.reaches, level.head),
+    capacities: List.filled(land.channels.size, level.head),
     farmers: [],
   }
 

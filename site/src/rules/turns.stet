@@ -26,6 +26,11 @@ pub fn Turn.flow_at(self, hour: Int) -> Int {
   if @covers(hour) { @flow } else { 0 }
 }
 
+// What a turn means, for the claims to check the code against.
+pub spec fn Turn.taken_at(self, hour: Int) -> Int {
+  if @start <= hour < @start + @hours { @flow } else { 0 }
+}
+
 // How many hours water takes to come from the sluice, which is also the gate's first possible hour.
 pub fn Farmer.distance(self) -> Int { @route.size }
 
@@ -34,6 +39,15 @@ pub fn Farmer.delay_from(self, reach: Size) -> Int? { @distance() - (try @route.
 
 // How much of this farmer's water is in a reach during an hour.
 pub fn Farmer.flow_through(self, turn: Turn, reach: Size, hour: Int) -> Int {
+  claim if not @route.has(reach) { result == 0 }
+
+  // The water has an hour to spend in this reach, and an hour in each one after it.
+  claim every leg in 0..@route.size {
+    if @route[leg] == reach and not @route[..leg].has(reach) {
+      result == turn.taken_at(hour + @route.size - leg)
+    }
+  }
+
   delay = @delay_from(reach) else return 0
   turn.flow_at(hour + delay)
 }
