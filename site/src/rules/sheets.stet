@@ -35,14 +35,37 @@ pub fn Sheet.open_gate(edit self, gate: Size, start: Int, hours: Int) fails Refu
       and turn.flow * hours == @village.farmers[gate].share
   }
 
+  claim every turn: Turn {
+    if turn.start == start
+        and turn.hours == hours
+        and turns.is_fair(turn, old @village.farmers[gate], old @village.day) {
+      succeeds
+    }
+  }
+
   claim every other, entry in old @schedule { other == gate or @schedule[other] == entry }
+  claim identical(self, Sheet { ..old self, schedule: @schedule })
 
   @schedule[gate] = @village.farmers[gate].turn(start, hours, @village.day)
 }
 
-pub fn Sheet.shut_gate(edit self, gate: Size) { @schedule[gate] = none }
+pub fn Sheet.shut_gate(edit self, gate: Size) {
+  require gate < @schedule.size
+  claim @schedule[gate] is none
+  claim every other, entry in old @schedule { other == gate or @schedule[other] == entry }
+  claim identical(self, Sheet { ..old self, schedule: @schedule })
+
+  @schedule[gate] = none
+}
 
 pub fn Sheet.set_mark(edit self, cell: Cell, mark: Mark?) {
+  claim @marks.get(cell) == mark
+  claim every other: Cell {
+    other == cell or @marks.get(other) == (old @marks).get(other)
+  }
+
+  claim identical(self, Sheet { ..old self, marks: @marks })
+
   if mark is some(kind) { @marks[cell] = kind } else { _ = @marks.swap_remove(cell) }
 }
 

@@ -52,8 +52,17 @@ pub fn Farmer.flow_through(self, turn: Turn, reach: Size, hour: Int) -> Int {
   turn.flow_at(hour + delay)
 }
 
+// Rule 1, said without the helpers that the code uses: the gate takes its share before dusk, and
+// none of it has to leave the sluice before dawn.
+pub spec fn is_fair(turn: Turn, farmer: Farmer, day: Hours) -> Bool {
+  turn.flow * turn.hours == farmer.share
+    and every hour in turn.start..turn.start + turn.hours { farmer.route.size <= hour < day }
+}
+
 // Whether a turn gives exactly the farmer's share, between the first water's arrival and dusk.
 pub fn Farmer.may_take(self, turn: Turn, day: Hours) -> Bool {
+  claim result == is_fair(turn, self, day)
+
   turn.hours > 0
     and turn.flow * turn.hours == @share
     and turn.start >= @distance()

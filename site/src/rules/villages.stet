@@ -10,6 +10,10 @@ pub type Schedule = List<Turn?>
 // One reach during one hour.
 pub data Spot { reach: Size, hour: Hours }
 
+pub spec fn Spot.is_before(self, other: Spot) -> Bool {
+  @hour < other.hour or (@hour == other.hour and @reach < other.reach)
+}
+
 pub data Reading { spot: Spot, flow: Int }
 
 // How much of the water at a spot is on its way to one gate.
@@ -46,6 +50,9 @@ pub fn Village.has_spot(self, spot: Spot) -> Bool {
 // Every spot of the day, earliest first.
 pub fn Village.spots(self) -> List<Spot> {
   claim every spot: Spot { result.has(spot) == @has_spot(spot) }
+  claim every later in 0..result.size {
+    every earlier in 0..later { result[earlier].is_before(result[later]) }
+  }
 
   var spots = List<Spot>()
   for hour in 0..@day {
@@ -61,6 +68,11 @@ pub fn Village.clashes(self, schedule: [Turn?]) -> List<Spot> {
     result.has(spot) == (@has_spot(spot) and @load(schedule, spot) > @capacities[spot.reach])
   }
 
+  // None is counted twice, and the one that's reported is the first to happen.
+  claim every later in 0..result.size {
+    every earlier in 0..later { result[earlier].is_before(result[later]) }
+  }
+
   @spots().filter(spot => @load(schedule, spot) > @capacities[spot.reach])
 }
 
@@ -74,7 +86,25 @@ pub fn Village.waters_everyone(self, schedule: [Turn?]) -> Bool {
   true
 }
 
+// The rules as a player is told them.
+pub spec fn Village.rules_hold(self, schedule: [Turn?], readings: [Reading]) -> Bool {
+  schedule.size == @farmers.size
+    and (every gate, farmer in @farmers {
+      schedule[gate] is some(turn) and turns.is_fair(turn, farmer, @day)
+    })
+    and (every spot: Spot {
+      if spot.reach < @capacities.size and spot.hour < @day {
+        @load(schedule, spot) <= @capacities[spot.reach]
+      }
+    })
+    and every reading in readings { @load(schedule, reading.spot) == reading.flow }
+}
+
 pub fn Village.is_solved_by(self, schedule: [Turn?], readings: [Reading]) -> Bool {
+  // Nothing more is asked than the rules say, or a puzzle could have a second answer that's
+  // refused.
+  claim result == @rules_hold(schedule, readings)
+
   // Nobody is left short, and nobody gets more than their share.
   claim if result {
     every gate, farmer in @farmers {
