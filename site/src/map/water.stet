@@ -2,27 +2,13 @@
 import ../clock
 import ../game
 import ../hand
-import ../rules/parcels { Parcel }
+import ../rules/parcels { Lead, Parcel }
 import ./geometry { Curve, Point }
 
-// `lead` is how far ahead of its companions a parcel is drawn, as a part of a reach.
-data Traveler { parcel: Parcel, lead: F64 }
+data Traveler { parcel: Parcel, lead: Lead }
 
-live travelers = travelers_at(clock.hour)
-
-fn travelers_at(hour: Int) -> List<Traveler> {
-  var found = List<Traveler>()
-  for released in 0..=hour {
-    convoy = parcels.released_at(game.village, hand.sheet.schedule, released)
-    for place, parcel in convoy {
-      if hour - released > game.village.farmers[parcel.gate].distance() { continue }
-      gap = min(0.22, 0.8 / F64(convoy.size))
-      found.push(Traveler { parcel, lead: (F64(convoy.size - 1) / 2.0 - F64(place)) * gap })
-    }
-  }
-
-  found
-}
+live travelers = parcels.afloat(hand.sheet, clock.hour)
+  .map(parcel => Traveler { parcel, lead: parcel.lead(hand.sheet) })
 
 pub view Parcels(reaches: List<Curve>, ditches: List<Curve>) {
   for traveler in @travelers key traveler.parcel {
@@ -38,12 +24,11 @@ pub view Parcels(reaches: List<Curve>, ditches: List<Curve>) {
 }
 
 fn place_of(traveler: Traveler, reaches: [Curve], ditches: [Curve]) -> Point {
-  gate = traveler.parcel.gate
-  route = game.village.farmers[gate].route
-  progress = max(0.0, clock.now - F64(traveler.parcel.released) + traveler.lead)
-  leg = progress.floor().to_int_clamped(0, route.size)
-  curve = if route.get(leg) is some(reach) { reaches[reach] } else { ditches[gate] }
-  curve.at(min(1.0, progress - F64(leg)))
+  position = traveler.parcel.position(traveler.lead, game.village, clock.now)
+  match position.waterway {
+    :reach(reach) => reaches[reach].at(position.part)
+    :ditch(gate) => ditches[gate].at(position.part)
+  }
 }
 
 pub view Spill(place: Point) {

@@ -54,12 +54,16 @@ pub spec fn foot_of(route: [Size], channels: [Channel]) -> Tile {
   channels[route[route.size - 1]].to
 }
 
+pub spec fn has_no_repeats(route: [Size]) -> Bool {
+  every later in 0..route.size {
+    every earlier in 0..later { route[earlier] != route[later] }
+  }
+}
+
 // So a reach has just one delay to each gate.
 pub proof fn no_reach_is_passed_twice(route: [Size], channels: [Channel]) {
   require is_tree(channels), runs_from_sluice(route, channels)
-  claim every later in 0..route.size {
-    every earlier in 0..later { route[earlier] != route[later] }
-  }
+  claim has_no_repeats(route)
 
   if route.size > 1 { no_reach_is_passed_twice(route[..route.size - 1], channels) }
 }

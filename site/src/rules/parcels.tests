@@ -1,4 +1,5 @@
 import ./puzzles { Id, Puzzle }
+import ./samples { fork }
 
 test "the parcels that are in a reach add up to its load" {
   puzzle = Puzzle(Id { level: :village, number: each(1..4) })
@@ -12,4 +13,22 @@ test "the parcels that are in a reach add up to its load" {
     )
     expect here.sum(it => it.flow) == village.load(puzzle.answer, spot)
   }
+}
+
+test "parcels that set out together are spread around the middle of their reach, until they part" {
+  var sheet = Sheet(fork)
+  sheet.open_gate(0, 2, 1)
+  sheet.open_gate(1, 3, 1)
+  places = List.filled_by(5, hour => {
+    afloat(sheet, hour).map(parcel => {
+      position = parcel.position(parcel.lead(sheet), fork, F64(hour) + 0.5)
+      (parcel.flow, position.waterway, position.part.to_fixed(2))
+    })
+  })
+
+  expect places[0] == [(6, Waterway.reach(0), "0.61"), (4, Waterway.reach(0), "0.39")]
+  expect places[1] == [(6, Waterway.reach(1), "0.61"), (4, Waterway.reach(2), "0.39")]
+  expect places[2] == [(6, Waterway.ditch(0), "0.61"), (4, Waterway.reach(3), "0.39")]
+  expect places[3] == [(4, Waterway.ditch(1), "0.39")]
+  expect places[4].is_empty()
 }
