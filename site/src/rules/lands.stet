@@ -1,6 +1,7 @@
 // Digs a random canal on a lattice of hexagons. Each joint and each field gets a tile to itself, so
 // nothing on the map can overlap.
 import random { Rng }
+import ./draws
 
 // Tiles in a row are two columns apart, and each row is set off by one column from the last.
 pub data Tile { column: Int, row: Int }
@@ -149,7 +150,7 @@ fn dig_canal(extent: Extent, edit rng: Rng) -> Land? {
 
   var land = Land { tiles: lattice(extent.columns, extent.rows), channels: [], plots: [] }
   for _ in 0..extent.reaches {
-    land.channels.push(try rng.choice(land.openings(extent.longest_route)))
+    land.channels.push(try draws.one_of(land.openings(extent.longest_route), edit rng))
   }
 
   reaches = List.filled_by(extent.reaches, reach => reach)
@@ -176,7 +177,8 @@ fn add_plots(take land: Land, count: Int, edit rng: Rng) -> Land? {
   along_the_way = rng.sample(reaches.filter(reach => not ends.has(reach)), count - ends.size)
   for reach in (ends + along_the_way).sorted() {
     joint = land.channels[reach].to
-    tile = try rng.choice(land.free_tiles().filter(it => it.touches(joint) and it.row >= joint.row))
+    beside = land.free_tiles().filter(it => it.touches(joint) and it.row >= joint.row)
+    tile = try draws.one_of(beside, edit rng)
     land.plots.push(Plot { tile, route: land.route_to(reach) })
   }
 

@@ -2,6 +2,7 @@
 // schedule.
 import random { Rng }
 import ./deduction
+import ./draws
 import ./lands { Extent, Land }
 import ./turns { Farmer, Hours, Turn }
 import ./villages { Reading, Schedule, Spot, Village }
@@ -113,14 +114,14 @@ fn settle(land: Land, level: Level, edit rng: Rng) -> (Village, Schedule)? {
 
   var schedule: Schedule = []
   for gate, plot in land.plots {
-    (hours, flow) = try rng.choice(hours_and_flows)
+    (hours, flow) = try draws.one_of(hours_and_flows, edit rng)
     farmer = Farmer { name: names[gate], share: hours * flow, route: plot.route }
     village.farmers.push(farmer)
     fitting = farmer.possible_turns(level.day).filter(turn => {
       turn.hours == hours and village.clashes(copy schedule + [some(turn)]).is_empty()
     })
 
-    schedule.push(try rng.choice(fitting))
+    schedule.push(try draws.one_of(fitting, edit rng))
   }
 
   narrow_reaches(edit village, land, schedule, edit rng)
@@ -135,7 +136,7 @@ fn narrow_reaches(edit village: Village, land: Land, schedule: Schedule, edit rn
       peak = max(peak, village.load(schedule, Spot { reach, hour }))
     }
 
-    slack = if rng.chance(0.3) { 1 } else { 0 }
+    slack = if draws.happens(0.3, edit rng) { 1 } else { 0 }
     village.capacities[reach] = min(peak + slack, village.capacities[land.above(reach) else reach])
   }
 }
