@@ -1,10 +1,12 @@
-// Sets every puzzle that a link can name, which takes too long for the gate. Run it after a change
-// to the rules, or to a new version of Stet:
+// Sets every puzzle that a link can name, and reads the hints that solve it. That takes too long
+// for the gate, so run it after a change to the rules or the hints, or to a new version of Stet:
 //
 //     stet build slow/survey.stet -o tmp/survey && tmp/survey
 import parallel
 import ../site/src/checks/fingerprints { fingerprint }
+import ../site/src/checks/reader
 import ../site/src/rules/puzzles { Id, Level, Puzzle }
+import ../site/src/rules/sheets { Sheet }
 
 // The puzzles that people's links and saved sheets refer to.
 table published(level: Level) -> Str {
@@ -12,6 +14,14 @@ table published(level: Level) -> Str {
   :hamlet  => "053462ac706004cb"
   :village => "c56e4905d8f17e9f"
   :valley  => "ec055fc282bd3e61"
+}
+
+fn untruth_in(puzzle: Puzzle) -> Text? {
+  reader.follow_hints(puzzle, Sheet(puzzle.village)) catch untrue {
+    return "\"{untrue.text}\" is wrong: {untrue.why}"
+  }
+
+  none
 }
 
 fn main() -> u8 {
@@ -23,7 +33,14 @@ fn main() -> u8 {
       Console.print("{level.title}: the puzzles have changed, and are now {fingerprint(all)}")
       faults += 1
     }
+
+    for at, found in parallel.map(all, puzzle => untruth_in(puzzle)) {
+      untruth = found else continue
+      Console.print("{level.title} {at + 1}: {untruth}")
+      faults += 1
+    }
   }
 
+  Console.print(faults.with_noun("fault", "faults"))
   if faults == 0 { 0 } else { 1 }
 }
