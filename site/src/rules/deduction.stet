@@ -15,12 +15,12 @@ pub fn Clue.allows(self, load: Int) -> Bool {
   if @is_exact { load == @flow } else { load <= @flow }
 }
 
-spec fn is_among(schedule: [Turn?], options: [List<Turn>]) -> Bool {
+pub spec fn is_among(schedule: [Turn?], options: [List<Turn>]) -> Bool {
   schedule.size == options.size
     and every gate in 0..options.size { schedule[gate] is some(turn) and options[gate].has(turn) }
 }
 
-spec fn agrees(village: Village, schedule: [Turn?], clues: [Clue]) -> Bool {
+pub spec fn agrees(village: Village, schedule: [Turn?], clues: [Clue]) -> Bool {
   every clue in clues { clue.allows(village.load(schedule, clue.spot)) }
 }
 
@@ -135,6 +135,7 @@ pub fn strike_out(village: Village, edit options: Options, step: Step) -> Bool {
 pub fn deduce(village: Village, clues: [Clue], edit options: Options) -> List<Step> {
   require options.size == village.farmers.size
   claim keeps_solutions(village, clues, old options, options)
+  claim every step in result { clues.has(step.clue) and step.gate < options.size }
 
   var steps = List<Step>()
   loop {

@@ -3,15 +3,41 @@ import ./deduction { Options, Step }
 import ./puzzles { Puzzle }
 import ./sheets { Cell, Mark, Sheet }
 import ./turns { Turn }
-import ./villages { Village }
+import ./villages { Schedule, Spot, Village }
 
 // Starting from `options`, the steps leave just one turn for the gate.
 pub data Argument { gate: Size, options: Options, steps: List<Step> }
 
 pub type Hint = wrong_turn(gate: Size) | wrong_mark(Cell) | argument(Argument)
 
+// The argument starts with the schedule still possible, and only cites clues that are true of it.
+pub spec fn Argument.holds_for(self, schedule: [Turn?], village: Village) -> Bool {
+  @options.size == village.farmers.size
+    and deduction.is_among(schedule, @options)
+    and every step in @steps {
+      step.gate < @options.size and step.clue.allows(village.load(schedule, step.clue.spot))
+    }
+}
+
+spec fn has_no_wrong_turn(sheet: Sheet, puzzle: Puzzle) -> Bool {
+  sheet.village == puzzle.village
+    and every gate, turn in sheet.schedule { turn is none or turn == puzzle.answer[gate] }
+}
+
 // Mistakes come first, since nothing sound can be built on them. A solved sheet gets no hint.
 pub fn hint_for(puzzle: Puzzle, sheet: Sheet) -> Hint? {
+  claim if sheet.village == puzzle.village {
+    match result {
+      none => sheet.schedule == puzzle.answer
+      some(:wrong_turn(gate)) => sheet.schedule[gate] is some(turn) and turn != puzzle.answer[gate]
+      some(:wrong_mark(cell)) => puzzle.answer[cell.gate] is some(turn)
+        and sheet.marks.get(cell)
+          == (if turn.taken_at(cell.hour) > 0 { Mark.shut } else { Mark.open })
+      some(:argument(argument)) =>
+        sheet.schedule[argument.gate] is none and argument.holds_for(puzzle.answer, puzzle.village)
+    }
+  }
+
   for gate, turn in sheet.schedule {
     if turn is not none and turn != puzzle.answer[gate] { return :wrong_turn(gate) }
   }
@@ -26,6 +52,15 @@ pub fn hint_for(puzzle: Puzzle, sheet: Sheet) -> Hint? {
 
 // An argument for each gate that has no turn yet.
 fn arguments(puzzle: Puzzle, sheet: Sheet) -> List<Argument> {
+  claim result.is_empty() == sheet.schedule.all(turn => turn is not none)
+  claim every argument in result {
+    argument.gate < sheet.schedule.size and sheet.schedule[argument.gate] is none
+  }
+
+  claim if has_no_wrong_turn(sheet, puzzle) {
+    every argument in result { argument.holds_for(puzzle.answer, puzzle.village) }
+  }
+
   village = puzzle.village
   options = plain_options(sheet)
   var remaining = copy options
@@ -35,16 +70,53 @@ fn arguments(puzzle: Puzzle, sheet: Sheet) -> List<Argument> {
 }
 
 pub fn narrowest_capacity(village: Village, gate: Size) -> Int {
+  claim any reach in village.farmers[gate].route { result == village.capacities[reach] }
+  claim every reach in village.farmers[gate].route { result <= village.capacities[reach] }
+
   capacities = village.farmers[gate].route.map(reach => village.capacities[reach])
   capacities.min() else panic("a route has at least one reach")
+}
+
+// The first hour's water has to get through each reach on the way.
+proof fn answer_fits_its_route(puzzle: Puzzle, gate: Size) {
+  require gate < puzzle.village.farmers.size
+
+  spec route = puzzle.village.farmers[gate].route
+  claim puzzle.answer[gate] is some(turn)
+    and every reach in route { turn.flow <= puzzle.village.capacities[reach] }
+
+  turn = puzzle.answer[gate] else return
+  prove every leg in 0..route.size { turn.flow <= puzzle.village.capacities[route[leg]] } by {
+    spot = Spot { reach: route[leg], hour: turn.start - route.size + leg }
+    puzzles.water_takes_an_hour_a_reach(puzzle, puzzle.answer, gate, spot)
+    prove turn.flow <= puzzle.village.load(puzzle.answer, spot)
+  }
 }
 
 // The turns that are on the sheet, and for each other gate, those that its narrowest reach can
 // carry.
 fn plain_options(sheet: Sheet) -> Options {
+  claim result.size == sheet.schedule.size
+  claim every puzzle: Puzzle {
+    if has_no_wrong_turn(sheet, puzzle) { deduction.is_among(puzzle.answer, result) }
+  }
+
   var options = deduction.all_options(sheet.village)
   for gate, entry in sheet.schedule {
+    invariant options.size == sheet.schedule.size
+    invariant every puzzle: Puzzle {
+      if has_no_wrong_turn(sheet, puzzle) { deduction.is_among(puzzle.answer, options) }
+    }
+
     limit = narrowest_capacity(sheet.village, gate)
+    prove every puzzle: Puzzle {
+      if sheet.village == puzzle.village {
+        puzzle.answer[gate] is some(turn) and turn.flow <= limit
+      }
+    } by {
+      answer_fits_its_route(puzzle, gate)
+    }
+
     options[gate].retain(turn => if entry is some(drawn) {
       turn == drawn
     } else {
@@ -56,6 +128,9 @@ fn plain_options(sheet: Sheet) -> Options {
 }
 
 fn shortened(take argument: Argument, village: Village) -> Argument {
+  claim result.gate == argument.gate and result.options == argument.options
+  claim every step in result.steps { argument.steps.has(step) }
+
   for position in reverse 0..argument.steps.size {
     step = argument.steps.remove(position)
     left = argument.options_after(argument.steps.size, village)[argument.gate].size
@@ -66,6 +141,11 @@ fn shortened(take argument: Argument, village: Village) -> Argument {
 }
 
 pub fn Argument.options_after(self, count: Size, village: Village) -> Options {
+  // However far the player has read, the answer is among the turns that are left.
+  claim every schedule: Schedule {
+    if @holds_for(schedule, village) { deduction.is_among(schedule, result) }
+  }
+
   var options = @options
   for step in @steps[..count] { _ = deduction.strike_out(village, edit options, step) }
   options
@@ -73,6 +153,10 @@ pub fn Argument.options_after(self, count: Size, village: Village) -> Options {
 
 // What all of a gate's remaining turns agree on about an hour.
 pub fn certainty(turns: [Turn], hour: Int) -> Mark? {
+  claim every turn in turns {
+    if result is some(mark) { (mark == :open) == (turn.taken_at(hour) > 0) }
+  }
+
   if turns.all(turn => turn.covers(hour)) { return :open }
   if turns.any(turn => turn.covers(hour)) { none } else { :shut }
 }

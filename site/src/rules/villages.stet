@@ -28,6 +28,11 @@ pub fn Village.flow_to(self, gate: Size, schedule: [Turn?], spot: Spot) -> Int {
 
 // How much of the water at a spot is on its way to the first so many gates.
 pub spec fn Village.load_for(self, gates: Size, schedule: [Turn?], spot: Spot) -> Int {
+  claim result >= 0
+  claim every gate in 0..gates {
+    if gates <= @farmers.size { result >= @flow_to(gate, schedule, spot) }
+  }
+
   if gates == 0 or gates > @farmers.size { return 0 }
   @load_for(gates - 1, schedule, spot) + @flow_to(gates - 1, schedule, spot)
 }
