@@ -1,5 +1,7 @@
-import test_tabs { css, open_tab }
+import test_tabs { BrowserTab, css, open_tab }
+import ../checks/waterworks
 import ../playing { cell, dotted, pick, remark }
+import ../scenes { Scene, letter }
 
 with test_tabs
 
@@ -54,4 +56,54 @@ test "pointing at a cell traces its water" {
   )
   expect tab.count(css(".cell.traced")) == 4 and tab.count(css(".bank.traced")) == 3
   expect tab.count(css("#reach-0-3.traced, #reach-2-4.traced, #reach-3-5.traced")) == 3
+}
+
+fn expect_layers(tab: BrowserTab, cell_id: Str, flows: [Int], capacity: Int) {
+  var count = 0
+  for gate, flow in flows {
+    if flow == 0 { continue }
+    count += 1
+    style = tab.attribute(css("{cell_id} .layers .farmer-{gate}"), "style") else ""
+    expect style.starts_with("height: {flow * 100 / capacity}%")
+  }
+
+  expect tab.count(css("{cell_id} .layers div")) == count
+}
+
+fn expect_cell(tab: BrowserTab, scene: Scene, reach: Size, hour: Int) {
+  id = "#reach-{reach}-{hour}"
+  (load, capacity) = (scene.load(reach, hour), scene.puzzle.village.capacities[reach])
+  gauge = scene.gauge(reach, hour)
+  expect_layers(tab, id, scene.flows(reach, hour), capacity)
+  expect tab.attribute(css(id), "aria-label") == "Reach {letter(reach)} at {hour + 6}:00"
+  expect (tab.count(css("{id}.clash")) == 1) == (load > capacity)
+  figures: List<Text> = if load > 0 and load != gauge { ["{load}"] } else { [] }
+  expect tab.texts(css("{id} .load, {id} .sent")) == figures
+  if gauge is some(flow) {
+    expect tab.texts(css("{id} .gauge")) == ["{flow}"]
+    expect (tab.count(css("{id} .met")) == 1) == (load == flow)
+    expect (tab.count(css("{id} .exceeded")) == 1) == (load > flow)
+  }
+
+  expect tab.attribute(css(id), "aria-description")
+    == "carries {load} of {capacity}" + (gauge.map(flow => ", gauge read {flow}") else "")
+}
+
+test "every reach's cell shows whose water is in it, how much, and whether it spills" {
+  set_time_limit(120s)
+  scene = Scene(each(scenes.samples))
+  (village, land, tab) = (scene.puzzle.village, scene.puzzle.land, scene.open())
+  expect tab.count(css(".cell .gauge")) == scene.puzzle.readings.size
+  expect tab.texts(css(".capacity")) == village.capacities.map(capacity => "{capacity}")
+  for reach in 0..village.capacities.size {
+    for hour in 0..village.day { expect_cell(tab, scene, reach, hour) }
+    for gate in 0..village.farmers.size {
+      hours = waterworks.hours_to_gate(land, reach, gate)
+      expect (tab.count(css(".reach-{reach} .served .farmer-{gate}")) == 1) == (hours is not none)
+      if hours is some(to_go) {
+        expect tab.count(css(".reach-{reach} .early"))
+          == waterworks.hours_from_sluice(land, gate) - to_go
+      }
+    }
+  }
 }
