@@ -35,6 +35,8 @@ pub fn Progress.keep(edit self, id: Id, sheet: Sheet, is_solved: Bool) {
 
 // What's saved may have been edited by hand, so any turn that breaks the rules is left out.
 pub fn Progress.sheet_for(self, id: Id, village: Village) -> Sheet {
+  claim result.village == village
+
   var sheet = Sheet(village)
   saved = @sheets.get(id.text()) else return sheet
   for turn in saved.turns {

@@ -29,6 +29,9 @@ pub fn Id.parse(text: Str) -> Id? {
   Id { level: try Level.from_name(name), number: try Number.of(try digits.to_int()) }
 }
 
+// So a link opens the puzzle that it was made for, and no two puzzles share a saved sheet.
+pub proof fn an_id_reads_back(id: Id) { claim Id.parse(id.text()) == id }
+
 pub type Puzzle {
   pub readonly land: Land,
   pub readonly village: Village,

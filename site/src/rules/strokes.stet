@@ -61,6 +61,13 @@ fn between(one: Int, other: Int) -> Span {
 }
 
 pub fn Stroke.apply(self, edit sheet: Sheet) fails Refusal {
+  claim if fails { identical(sheet, old sheet) }
+  claim sheet.village == old sheet.village
+  claim if @grip is :pencil(_) { sheet.schedule == old sheet.schedule }
+  claim every other, entry in old sheet.schedule {
+    other == @gate or sheet.schedule[other] == entry
+  }
+
   Span { start, hours } = @span(sheet)
   if @grip is :pencil(mark) {
     for hour in start..start + hours { sheet.set_mark(Cell { gate: @gate, hour }, mark) }
@@ -71,6 +78,8 @@ pub fn Stroke.apply(self, edit sheet: Sheet) fails Refusal {
 
 // The sheet as it would be if the stroke ended now.
 pub fn Stroke.preview(self, take sheet: Sheet) -> Sheet {
+  claim result.village == sheet.village
+
   if @is_complete() or @to != @from {
     @apply(edit sheet) catch _ { return sheet }
   }

@@ -1,0 +1,60 @@
+import ./samples { fork }
+
+type Gate = Size where it < 2
+type Hour = Int where 0 <= it < 7
+type Edit = draw(Gate, Hour, Hour) | clear(Gate) | pencil(Gate, Hour, Mark?)
+
+// Two of these share a size, and two a number.
+const ids = [
+  Id { level: :spring, number: 1 },
+  Id { level: :spring, number: 11 },
+  Id { level: :valley, number: 1 },
+]
+
+type Which = Size where it < 3
+
+fn make(change: Edit, edit sheet: Sheet) {
+  match change {
+    :draw(gate, start, hours) => sheet.open_gate(gate, start, hours) catch _ { return }
+    :clear(gate) => sheet.shut_gate(gate)
+    :pencil(gate, hour, mark) => sheet.set_mark(Cell { gate, hour }, mark)
+  }
+}
+
+test "each puzzle's sheet comes back as it was left, and a solved one stays solved" (
+  steps: List<(Which, Edit, Bool)>,
+) {
+  var progress = Progress {}
+  var left = List.filled(3, Sheet(fork)), solved = [false; 3]
+  for (which, change, solves) in steps {
+    make(change, edit left[which])
+    solved[which] = solved[which] or solves
+    progress.keep(ids[which], left[which], solves)
+    progress = json.decode<Progress>(json.encode(progress))
+
+    expect Id.parse(progress.last_opened) == ids[which]
+    expect ids.map(id => progress.sheet_for(id, fork)) == left
+    expect ids.map(id => progress.has_solved(id)) == solved
+    expect progress.solved_count(:spring) == solved[..2].count(it => it)
+  }
+}
+
+test "what the first version of the page saved can still be read" {
+  text = `{"last_opened":"spring-1","sheets":{"spring-1":{"turns":[{"gate":1,"start":5,"hours":2}],`
+    + `"marks":[{"cell":{"gate":0,"hour":3},"mark":"open"}],"was_solved":true}}}`
+  progress = json.decode<Progress>(text)
+  sheet = progress.sheet_for(ids[0], fork)
+  expect sheet.schedule == [none, samples.turn(5, 2, 2)] and progress.has_solved(ids[0])
+  expect sheet.marks.get(Cell { gate: 0, hour: 3 }) == Mark.open
+}
+
+test "the next puzzle skips those that are solved, and after the last comes the first" {
+  var progress = Progress {}
+  for number in [2, 3, 9999] {
+    progress.keep(Id { level: :hamlet, number }, Sheet(fork), true)
+  }
+
+  expect progress.next_unsolved(:hamlet, from: 2).number == 4
+  expect progress.next_unsolved(:spring, from: 2).number == 2
+  expect progress.next_unsolved(:hamlet, from: 9999) == Id { level: :hamlet, number: 1 }
+}
