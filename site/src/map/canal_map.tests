@@ -60,3 +60,20 @@ test "solving plays the whole day, which can be run again and paused" {
   wait(2s)
   expect tab.texts(css(".timeline b")) == ["8:00"]
 }
+
+test "with animations off, the map goes straight to a new turn's spill" {
+  tab = open_tab("/")
+  tab.set_reduced_motion(true)
+  pick(tab, "Idris", 8, 9)
+  pick(tab, "Leila", 10, 11)
+  expect tab.is_visible("Run the day") and tab.texts(css(".sign.over")) == ["C 4/2"]
+}
+
+test "a new turn is played to its own end, past a spill that it has no part in" {
+  tab = open_tab("/")
+  tab.set_frame_rate(10)
+  pick(tab, "Amina", 8, 9)
+  pick(tab, "Idris", 11, 12)
+  wait(5s)
+  expect tab.texts(css(".timeline b")) == ["13:00"]
+}

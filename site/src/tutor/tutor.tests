@@ -1,5 +1,7 @@
 import test_tabs { css, open_tab }
+import ../checks/waterworks
 import ../playing { cell, pick, remark, row }
+import ../rules/puzzles { Level, Puzzle }
 
 with test_tabs
 
@@ -67,4 +69,26 @@ test "a double click on the last hint doesn't skip the ending" {
   for _ in 0..9 { tab.click(css(".next")) }
   tab.double_click("Fill it in")
   expect tab.texts(css(".numbers b")) == ["No. 1 ✓"]
+}
+
+test "on every page of every hint, the marks that it shows are true of the answer" {
+  set_time_limit(120s)
+  id = Id { level: each(Level.hamlet, Level.village), number: 2 }
+  (puzzle, tab) = (Puzzle(id), open_tab("/?canal={id.text()}"))
+  tab.set_reduced_motion(true)
+  var untrue = List<Text>(), shown = 0
+  for gate, turn in puzzle.answer {
+    for hour in 0..puzzle.village.day {
+      mark = if waterworks.taken(turn, hour) > 0 { "shut" } else { "open" }
+      untrue.push("#gate-{gate}-{hour} .mark-{mark}")
+    }
+  }
+
+  while not tab.is_visible("Next canal") {
+    tab.click(css(".next"))
+    expect tab.count(css(untrue.join(", "))) == 0
+    shown += tab.count(css(".mark"))
+  }
+
+  expect shown > 0
 }

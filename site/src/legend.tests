@@ -1,0 +1,70 @@
+import test_tabs { BrowserTab, css }
+import ./checks/waterworks { hours_from_sluice, hours_to_gate }
+import ./playing { cell }
+import ./scenes { Scene }
+
+with test_tabs
+
+fn expect_traced(tab: BrowserTab, ids: [Text], reaches: Int) {
+  expect tab.count(css(".cell.traced")) == ids.size and tab.count(css(".bank.traced")) == reaches
+  expect tab.count(css(ids.map(id => "#{id}.traced").join(", "))) == ids.size
+}
+
+fn legend(tab: BrowserTab) -> Text { tab.texts(css(".legend")).join("").replace(" and ", ", ") }
+
+test "a gate's water is traced back through each reach, an hour at a time" {
+  set_time_limit(120s)
+  scene = Scene(("village-2", :guesses(3)))
+  (village, land, tab) = (scene.puzzle.village, scene.puzzle.land, scene.open())
+  for gate, farmer in village.farmers {
+    earliest = hours_from_sluice(land, gate)
+    tab.focus(cell(farmer.name, earliest - 1 + 6))
+    expect legend(tab).ends_with("so that gate can't open before {earliest + 6}:00.")
+
+    for hour in [earliest, village.day - 1] {
+      var ids: List<Text> = ["gate-{gate}-{hour}"], stops = List<Text>()
+      for reach in 0..village.capacities.size {
+        passing = hour - (hours_to_gate(land, reach, gate) else continue)
+        ids.push("reach-{reach}-{passing}")
+        stops.push("{scenes.letter(reach)} at {passing + 6}:00")
+      }
+
+      tab.focus(cell(farmer.name, hour + 6))
+      expect_traced(tab, ids, stops.size)
+      expect legend(tab)
+        == "To get to {farmer.name} at {hour + 6}:00, water passes {stops.join(", ")}."
+    }
+  }
+}
+
+test "a reach's water is traced on to each gate that it can get to by dusk" {
+  set_time_limit(120s)
+  scene = Scene(("village-2", :guesses(3)))
+  (village, land, tab) = (scene.puzzle.village, scene.puzzle.land, scene.open())
+  for reach in 0..village.capacities.size {
+    for hour in [0, 3, village.day - 2, village.day - 1] {
+      var ids: List<Text> = ["reach-{reach}-{hour}"], arrivals = List<Text>(), is_early = false
+      for gate, farmer in village.farmers {
+        arrival = hour + (hours_to_gate(land, reach, gate) else continue)
+        is_early = arrival < hours_from_sluice(land, gate)
+        if arrival >= village.day { continue }
+        ids.push("gate-{gate}-{arrival}")
+        arrivals.push("{farmer.name} at {arrival + 6}:00")
+      }
+
+      tab.focus(cell("Reach {scenes.letter(reach)}", hour + 6))
+      expect_traced(tab, ids, 1)
+      gauge = scene.gauge(reach, hour).map(flow => ", its gauge read {flow}") else ""
+      onward = if is_early {
+        "No water can be here so early."
+      } else if arrivals.is_empty() {
+        "Water here would come too late for any gate."
+      } else {
+        "Water here can go to {arrivals.join(", ")}."
+      }
+
+      expect legend(tab).replace(",, ", ", ")
+        == "You send {scene.load(reach, hour)} down reach {scenes.letter(reach)} at {hour + 6}:00{gauge}. {onward}"
+    }
+  }
+}
