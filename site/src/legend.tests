@@ -1,12 +1,19 @@
 import test_tabs { BrowserTab, css }
 import ./checks/waterworks { hours_from_sluice, hours_to_gate }
+import ./map/geometry
 import ./playing { cell }
+import ./rules/lands { Channel }
 import ./scenes { Scene }
 
 with test_tabs
 
-fn expect_traced(tab: BrowserTab, ids: [Text], reaches: Int) {
-  expect tab.count(css(".cell.traced")) == ids.size and tab.count(css(".bank.traced")) == reaches
+fn expect_traced(tab: BrowserTab, ids: [Text], channels: [Channel]) {
+  expect tab.count(css(".bank.traced")) == channels.size
+  for channel in channels {
+    expect tab.count(css(".bank.traced[d='{geometry.curve_of(channel).path()}']")) == 1
+  }
+
+  expect tab.count(css(".cell.traced")) == ids.size
   expect tab.count(css(ids.map(id => "#{id}.traced").join(", "))) == ids.size
 }
 
@@ -30,7 +37,7 @@ test "a gate's water is traced back through each reach, an hour at a time" {
       }
 
       tab.focus(cell(farmer.name, hour + 6))
-      expect_traced(tab, ids, stops.size)
+      expect_traced(tab, ids, land.plots[gate].route.map(reach => land.channels[reach]))
       expect legend(tab)
         == "To get to {farmer.name} at {hour + 6}:00, water passes {stops.join(", ")}."
     }
@@ -53,7 +60,7 @@ test "a reach's water is traced on to each gate that it can get to by dusk" {
       }
 
       tab.focus(cell("Reach {scenes.letter(reach)}", hour + 6))
-      expect_traced(tab, ids, 1)
+      expect_traced(tab, ids, [land.channels[reach]])
       gauge = scene.gauge(reach, hour).map(flow => ", its gauge read {flow}") else ""
       onward = if is_early {
         "No water can be here so early."

@@ -42,12 +42,18 @@ fn is_drawn(tab: BrowserTab, classes: Str, curve: Curve) -> Bool {
   tab.count(css("{classes}[d='{curve.path()}']")) == 1
 }
 
+// How many measures an hour a path is drawn wide enough for.
+fn measures_wide(tab: BrowserTab, classes: Str, curve: Curve) -> Int? {
+  width = try tab.attribute(css("{classes}[d='{curve.path()}']"), "stroke-width")
+  (((try width.to_float()) - 3.0) / 2.2).round().to_int()
+}
+
 fn expect_layout(tab: BrowserTab, scene: Scene) {
   land = scene.puzzle.land
   for reach, curve in reach_curves(scene) {
     channel = land.channels[reach]
     expect curve.from == center(channel.from) and curve.to == center(channel.to)
-    expect is_drawn(tab, ".bed", curve)
+    expect measures_wide(tab, ".bed", curve) == scene.puzzle.village.capacities[reach]
     sign = geometry.sign_places(land)[reach]
     expect curve.distance_to(sign) < 37.0
     expect tab.texts(css("[transform='translate({sign.text()})'] .sign tspan")) == [letter(reach)]
@@ -58,6 +64,8 @@ fn expect_layout(tab: BrowserTab, scene: Scene) {
     expect ditch.from == center(land.channels[plot.route[plot.route.size - 1]].to)
     expect ditch.to == center(plot.tile) == place_drawn(tab, ".field.farmer-{gate}")
     expect is_drawn(tab, ".ditch", ditch)
+    expect tab.count(css("[transform^='translate({ditch.at(0.2).text()})'] .leaf.farmer-{gate}"))
+      == 1
   }
 }
 
@@ -65,7 +73,8 @@ fn expect_reaches(tab: BrowserTab, scene: Scene, hour: Int) {
   var signs = List<Text>(), dials = List<Text>(), met = List<Text>(), spilling = List<Text>()
   for reach, curve in reach_curves(scene) {
     (load, spills) = (scene.load(reach, hour), scene.spills(reach, hour))
-    sign = "{letter(reach)} {load}/{scene.puzzle.village.capacities[reach]}"
+    capacity = scene.puzzle.village.capacities[reach]
+    sign = "{letter(reach)} {load}/{capacity}"
     signs.push(sign)
     if spills { spilling.push(sign) }
     if scene.gauge(reach, hour) is some(flow) {
@@ -73,6 +82,7 @@ fn expect_reaches(tab: BrowserTab, scene: Scene, hour: Int) {
       if flow == load { met.push("{flow}") }
     }
 
+    expect measures_wide(tab, ".stream", curve) == min(load, capacity)
     expect is_drawn(tab, ".stream.dry", curve) == (load == 0)
     expect is_drawn(tab, ".bank.over", curve) == spills
     expect (tab.count(css(".spill[transform='translate({curve.at(0.5).text()})']")) == 1) == spills
