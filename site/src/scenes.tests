@@ -46,18 +46,27 @@ pub fn Scene.open(self) -> BrowserTab {
   var turns = List<Text>()
   for gate, entry in @schedule {
     turn = entry else continue
-    turns.push(`{"gate":` + "{gate}" + `,"start":` + "{turn.start}" + `,"hours":` + "{turn.hours}" + "}")
+    turns.push(
+      `{"gate":` + "{gate}" + `,"start":` + "{turn.start}" + `,"hours":` + "{turn.hours}" + "}"
+    )
   }
 
   tab = open_blank_tab()
-  tab.store(:local, "progress", `{"sheets":{"` + @id.text() + `":{"turns":[` + turns.join(",") + "]}}}")
+  tab.store(
+    :local,
+    "progress",
+    `{"sheets":{"` + @id.text() + `":{"turns":[` + turns.join(",") + "]}}}",
+  )
   tab.visit("/?canal={@id.text()}")
   tab
 }
 
 // Each gate's part of the water in a reach.
 pub fn Scene.flows(self, reach: Size, hour: Int) -> List<Int> {
-  List.filled_by(@schedule.size, gate => waterworks.carried(@puzzle.land, gate, @schedule[gate], reach, hour))
+  List.filled_by(
+    @schedule.size,
+    gate => waterworks.carried(@puzzle.land, gate, @schedule[gate], reach, hour),
+  )
 }
 
 pub fn Scene.load(self, reach: Size, hour: Int) -> Int { @flows(reach, hour).sum() }

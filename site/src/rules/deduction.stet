@@ -139,6 +139,7 @@ pub fn deduce(village: Village, clues: [Clue], edit options: Options) -> List<St
 
   var steps = List<Step>()
   loop {
+    // No pass loses a solution, so neither do all of them together.
     invariant keeps_solutions(village, clues, old options, options)
 
     count = steps.size

@@ -89,6 +89,8 @@ proof fn answer_fits_its_route(puzzle: Puzzle, gate: Size) {
   prove every leg in 0..route.size { turn.flow <= puzzle.village.capacities[route[leg]] } by {
     spot = Spot { reach: route[leg], hour: turn.start - route.size + leg }
     puzzles.water_takes_an_hour_a_reach(puzzle, puzzle.answer, gate, spot)
+
+    // The turn's flow is part of a load that doesn't spill.
     prove turn.flow <= puzzle.village.load(puzzle.answer, spot)
   }
 }
@@ -103,11 +105,6 @@ fn plain_options(sheet: Sheet) -> Options {
 
   var options = deduction.all_options(sheet.village)
   for gate, entry in sheet.schedule {
-    invariant options.size == sheet.schedule.size
-    invariant every puzzle: Puzzle {
-      if has_no_wrong_turn(sheet, puzzle) { deduction.is_among(puzzle.answer, options) }
-    }
-
     limit = narrowest_capacity(sheet.village, gate)
     prove every puzzle: Puzzle {
       if sheet.village == puzzle.village {

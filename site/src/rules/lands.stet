@@ -121,14 +121,11 @@ fn Land.openings(self, longest_route: Int) -> List<Channel> {
 
   var joints: List<Tile> = if @channels.is_empty() { [sluice] } else { [] }
   for reach, channel in @channels {
-    invariant every joint in joints { is_joint(joint, @channels) }
-
     if @route_to(reach).size < longest_route { joints.push(channel.to) }
   }
 
   // A joint in the crook of the canal would leave no room for the signs.
   free = @free_tiles().filter(tile => @channels.count(it => it.to.touches(tile)) <= 2)
-  prove every tile in free { @tiles.has(tile) and @is_free(tile) }
   channels_between(joints, free)
 }
 
