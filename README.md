@@ -34,29 +34,71 @@ it's wrong. Spilled water is still counted in the reaches below.
 
 ## What's proved
 
-- Every turn on the player's sheet gives exactly that farmer's share, after water can arrive and
-  before the day ends. No such turn is refused, and a refusal leaves the sheet as it was.
-- A schedule only counts as solved if everyone has their share, no reach is over its capacity, and
-  every reading is matched.
-- The list of clashes has exactly the reaches and hours whose load is over capacity, and no water is
-  in the canal outside the hours that it covers.
-- Deduction never strikes out a turn that belongs to a solution, so no schedule but a puzzle's answer
-  solves it. That the answer does solve it is checked each time a puzzle is set.
+- **Shares.** Every turn on the player's sheet gives exactly that farmer's share, after water can
+  arrive and before the day ends. No such turn is refused, and a refusal leaves the sheet as it was.
+  A stroke changes no other farmer's turn, and a pencil changes no turn at all.
+- **The canal.** Its branches never run together again, and each farmer's route runs unbroken along
+  the map's reaches, from the sluice to a joint beside their field.
+- **The delay.** What a gate takes has spent one hour in each reach of its route, in order, and has
+  been in no other. A reach's load is the sum of that water over all the gates.
+- **Clashes.** The list of clashes has exactly the reaches and hours whose load is over capacity, each
+  once and earliest first. No water is in the canal outside the hours that it covers.
+- **Winning.** A schedule counts as solved exactly when everyone has their share, no reach is over
+  its capacity, and every reading is matched.
+- **One answer.** Deduction never strikes out a turn that belongs to a solution, so no schedule but a
+  puzzle's answer keeps the rules.
+- **Parcels.** Each parcel is an hour of its own farmer's turn. On the half hour, which is where the
+  clock rests, it's placed in the reach or ditch that the delay calls for, and the parcels in a reach
+  add up to its load. While the day is running, one that has companions can be a little ahead or
+  behind.
+- **Hints.** A turn or a mark that a hint calls wrong is wrong, and only a solved sheet gets no hint.
+  No step of a hint rules out a turn of the answer.
+- **Links.** The name that a puzzle gets in a link or a saved sheet reads back as the same size and
+  number.
+
+These proofs are about the values that site/src/rules works out, and say nothing of a call that
+panics or never ends. They stop short of the page: that it passes the right sheet and hour to the
+rules, and draws and words what they return, is only tested.
+
+## What's checked as it runs
+
+- That a puzzle's answer does solve it, and that deduction gets there. A puzzle that fails is thrown
+  away, and another is set in its place.
+- That hours and flows are in range, including those in saved progress.
 
 ## What's only tested
 
-- The hour's delay for each reach, on which all the loads above depend, and that routes follow the
-  map. Both are compared with hand-worked cases, and with a model that carries water down the map.
-- That setting a puzzle finishes, and that deduction needs every reading, on a sample of puzzles.
-- Hints, saving, Undo, the pointer and the keys, and all that the grid and the map show.
+The gate tests these on a sample of each size. slow/survey.stet tests them on all 39,996 puzzles, in
+about eight minutes on four cores.
+
+- Setting a puzzle finishes, and a number gives the puzzle that it always has.
+- Hints lead from a blank sheet to the answer, each settles one turn, and each sentence in them is
+  true. The gate also starts from sheets that are partly filled in.
+
+These are tested only on samples.
+
+- All that the grid and the map show of the water, including whose it is, where each parcel and spill
+  is drawn, and when the sluice and the gates are open. Six sheets, of every size, are read back at
+  each hour and compared with a model that carries water down the map.
+- That deduction needs every reading, that no tile of the map is used twice, and that no parcel is
+  missing from a ditch.
+- Tracing, the marks that a hint shows, saving, Undo, the clock, the pointer and the keys.
+
+Nothing checks colors or the scenery, or that the map's signs keep clear of each other.
 
 ## The code
 
 site/src/rules has the rules, with no vars or views. Beside it, game.stet, hand.stet and clock.stet
-hold the state, and grid/, map/ and tutor/ have the grid, the map and the hints.
+hold the state, and grid/, map/ and tutor/ have the grid, the map and the hints. checks/ has the
+models that the tests and the survey share. It's no part of the page, and has to keep its own
+arithmetic, apart from the rules'.
 
-A puzzle is made afresh from its size and number. So a change to how lands.stet or puzzles.stet draws
-its random numbers changes the puzzles behind people's links and saved sheets.
+A puzzle is made afresh from its size and number. So a change to the table of sizes, to how random
+numbers are drawn, or to what deduction can work out changes the puzzles behind people's links and
+saved sheets. The fingerprints in checks/ and in the survey are there to stop that, so don't update
+them to suit a change. After changing the rules or the hints, or Stet's version, run:
+
+    stet build slow/survey.stet -o tmp/survey && tmp/survey
 
 The page uses Stet's look, icons, dialog, tooltips, shortcuts and undo. It leaves out these parts:
 
