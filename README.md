@@ -41,8 +41,8 @@ it's wrong. Spilled water is still counted in the reaches below.
   the map's reaches, from the sluice to a joint beside their field.
 - **The delay.** What a gate takes has spent one hour in each reach of its route, in order, and has
   been in no other. A reach's load is the sum of that water over all the gates.
-- **Clashes.** The list of clashes has exactly the reaches and hours whose load is over capacity, each
-  once and earliest first. No water is in the canal outside the hours that it covers.
+- **Clashes.** The list of clashes has exactly the reaches and hours whose load is over capacity,
+  each once and earliest first. No water is in the canal outside the hours that it covers.
 - **Winning.** A schedule counts as solved exactly when everyone has their share, no reach is over
   its capacity, and every reading is matched.
 - **One answer.** Deduction never strikes out a turn that belongs to a solution, so no schedule but a

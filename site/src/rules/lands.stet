@@ -70,6 +70,14 @@ pub proof fn no_reach_is_passed_twice(route: [Size], channels: [Channel]) {
 }
 
 fn Tile.touches(self, other: Tile) -> Bool {
+  claim result
+    == if @row == other.row {
+      @column == other.column + 2 or @column == other.column - 2
+    } else {
+      (@row == other.row + 1 or @row == other.row - 1)
+        and (@column == other.column + 1 or @column == other.column - 1)
+    }
+
   ((@column - other.column).abs(), (@row - other.row).abs()) is (2, 0) | (1, 1)
 }
 
