@@ -1,5 +1,7 @@
-import test_tabs { css, open_tab }
+import json
+import test_tabs { BrowserTab, css, open_tab }
 import ./playing { cell, pick, row, solve }
+import ./rules/progress { SavedSheet, SavedTurn }
 
 with test_tabs
 
@@ -59,6 +61,21 @@ test "two tabs add to the same sheet, even in the middle of each other's turns" 
   pick(other, "Amina", 9, 13)
   one.click(cell("Idris", 9))
   expect row(one, 0) == "...22222" and row(other, 1) == "..22...."
+}
+
+// Another tab draws Amina's turn while this one is frozen, so this one isn't told.
+fn draw_unheard(tab: BrowserTab) {
+  var stored = json.decode<Progress>(tab.stored(:local, "progress") else "\{}")
+  turn = SavedTurn { gate: 0, start: 3, hours: 5 }
+  stored.sheets.get_or_insert("spring-1", SavedSheet {}).turns.push(turn)
+  tab.store(:local, "progress", json.encode(stored), is_heard: false)
+}
+
+test "a tab that missed another's turn doesn't erase it by drawing" {
+  tab = open_tab("/")
+  draw_unheard(tab)
+  pick(tab, "Idris", 8, 9)
+  expect row(tab, 0) == "...22222" and row(tab, 1) == "..22...."
 }
 
 test "the game can be played when the browser won't save it" {
