@@ -78,6 +78,32 @@ test "a tab that missed another's turn doesn't erase it by drawing" {
   expect row(tab, 0) == "...22222" and row(tab, 1) == "..22...."
 }
 
+test "whatever is done to one row, a turn that this tab hasn't seen in another is kept" {
+  tab = open_tab("/")
+  pick(tab, "Idris", 8, 9)
+  pick(tab, "Idris", 9, 10)
+  tab.click("Undo")
+  tab.click("Hint")
+  draw_unheard(tab)
+  key = each("enter", "x", "delete", "ctrl+z", "ctrl+shift+z", "hint")
+  for _ in 0..2 {
+    if key == "hint" { tab.click(css(".next")) } else { tab.press_in(cell("Idris", 12), key) }
+  }
+
+  tab.reload()
+  expect row(tab, 0) == "...22222"
+}
+
+test "after Start over, Undo brings back even the turns that this tab hadn't seen" {
+  tab = open_tab("/")
+  pick(tab, "Idris", 8, 9)
+  draw_unheard(tab)
+  tab.click("Start over")
+  expect tab.count(css(".flowing")) == 0
+  tab.click("Undo")
+  expect row(tab, 0) == "...22222" and row(tab, 1) == "..22...."
+}
+
 test "the game can be played when the browser won't save it" {
   tab = open_tab("/")
   tab.set_storage_full(true)
