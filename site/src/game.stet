@@ -36,18 +36,24 @@ pub fn open(chosen: Id) {
   @slot.change(it => it.last_opened = chosen.text())
 }
 
-pub fn write(changed: Sheet) {
+// Every edit starts from the newest sheet, since a tab that was frozen isn't told of others' saves.
+pub fn change<E>(make_change: fn(edit Sheet) fails E) fails E {
+  @slot.read_again()
+  var changed = copy @sheet
+  make_change(edit changed)
   if changed == @sheet { return }
   @history.record(@sheet)
   save(changed)
 }
 
 pub fn step_back() {
+  @slot.read_again()
   var earlier = copy @sheet
   if @history.undo(edit earlier) { save(earlier) }
 }
 
 pub fn step_forward() {
+  @slot.read_again()
   var later = copy @sheet
   if @history.redo(edit later) { save(later) }
 }

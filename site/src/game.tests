@@ -80,6 +80,7 @@ test "a tab that missed another's turn doesn't erase it by drawing" {
 
 test "whatever is done to one row, a turn that this tab hasn't seen in another is kept" {
   tab = open_tab("/")
+  tab.set_reduced_motion(true)
   pick(tab, "Idris", 8, 9)
   pick(tab, "Idris", 9, 10)
   tab.click("Undo")

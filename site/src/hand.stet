@@ -66,15 +66,13 @@ pub fn release() {
 }
 
 fn finish(finished: Stroke) {
-  var changed = copy game.sheet
-  finished.apply(edit changed) catch refusal {
+  game.change(it => finished.apply(edit it)) catch refusal {
     farmer = game.village.farmers[finished.gate]
     @complaint =
       narration.refused(refusal, farmer, finished.span(game.sheet).hours, game.village.day)
     return
   }
 
-  game.write(changed)
   follow_water(finished.gate)
 }
 
@@ -100,9 +98,7 @@ pub fn let_go() {
 
 pub fn shut_gate(gate: Size) {
   let_go()
-  var changed = copy game.sheet
-  changed.shut_gate(gate)
-  game.write(changed)
+  game.change(it => it.shut_gate(gate))
 }
 
 pub fn open_puzzle(id: Id) {
@@ -129,7 +125,7 @@ pub fn redo() {
 
 pub fn start_over() {
   let_go()
-  game.write(Sheet(game.village))
+  game.change(it => it = Sheet(game.village))
   clock.show(0)
 }
 
@@ -141,10 +137,10 @@ pub fn ask_for_hint() {
 }
 
 pub fn follow_hint() {
-  lesson = tutor.lesson else return
   let_go()
-  var changed = copy game.sheet
-  gate = lesson.hint.apply(edit changed)
-  game.write(changed)
-  follow_water(gate)
+
+  // The hint is looked up once the sheet is fresh, since it may no longer apply.
+  var advised: Size? = none
+  game.change(it => if tutor.lesson is some(lesson) { advised = lesson.hint.apply(edit it) })
+  if advised is some(gate) { follow_water(gate) }
 }
