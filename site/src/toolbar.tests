@@ -46,3 +46,12 @@ test "undo reaches neither another puzzle nor another tab's work" {
   other.click("Next puzzle")
   expect other.is_disabled("Undo")
 }
+
+test "Start over can still be undone after another tab has opened a puzzle" {
+  (one, other) = (open_tab("/"), open_tab("/?canal=hamlet-1"))
+  pick(one, "Idris", 8, 9)
+  one.click("Start over")
+  other.click("Next puzzle")
+  one.click("Undo")
+  expect row(one, 1) == "..22...."
+}
