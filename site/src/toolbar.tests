@@ -55,3 +55,18 @@ test "Start over can still be undone after another tab has opened a puzzle" {
   one.click("Undo")
   expect row(one, 1) == "..22...."
 }
+
+test "Undo and Redo last until another tab changes this very sheet" {
+  (one, other) = (open_tab("/?canal=spring-1"), open_tab("/?canal=spring-2"))
+  for hour in [9, 10] { one.press_in(cell("Amina", hour), "x") }
+  one.click("Undo")
+
+  is_same_puzzle = each(false, true)
+  other.click(if is_same_puzzle { "Previous puzzle" } else { "Next puzzle" })
+  keys: List<Text> = each([], ["delete"], ["x"], ["enter", "enter"])
+  for key in keys { other.press_in(cell("Idris", 13), key) }
+
+  // Idris has no turn to delete.
+  is_changed = is_same_puzzle and not keys.is_empty() and keys != ["delete"]
+  expect one.is_disabled("Undo") == is_changed and one.is_disabled("Redo") == is_changed
+}
