@@ -10,8 +10,10 @@ const first_puzzle = Id { level: :spring, number: 1 }
 
 pub var history = undo.History<Sheet>.new()
 
-// The history is forgotten when another tab saves, or Undo would erase that tab's work.
-live slot = storage.slot("progress", Progress {}, on.outside_change: @history.clear())
+// The sheet as this tab left it, which is where its history leads.
+var last_written: Sheet? = none
+
+live slot = storage.slot("progress", Progress {}, on.outside_change: forget_stale_history())
 
 pub live saved = @slot.value
 
@@ -28,6 +30,11 @@ task keep_address {
   restart on @id
 
   router.replace("?canal={@id.text()}")
+}
+
+// Once another tab has changed this sheet, Undo would erase that tab's work.
+fn forget_stale_history() {
+  if @sheet != @last_written { @history.clear() }
 }
 
 pub fn open(chosen: Id) {
@@ -60,5 +67,6 @@ pub fn step_forward() {
 
 fn save(changed: Sheet) {
   (current, solves) = (@id, @village.is_solved_by(changed.schedule, @puzzle.readings))
+  @last_written = changed
   @slot.change(it => it.keep(current, changed, solves))
 }
