@@ -32,3 +32,14 @@ test "parcels that set out together are spread around the middle of their reach,
   expect places[3] == [(4, Waterway.ditch(1), "0.39")]
   expect places[4].is_empty()
 }
+
+test "parcels that set out together pass each joint on the hour, as the signs say that they do" {
+  var sheet = Sheet(fork)
+  sheet.open_gate(0, 2, 1)
+  sheet.open_gate(1, 3, 1)
+  convoy = afloat(sheet, 0)
+  expect convoy.map(it => it.position(it.lead(sheet), fork, 0.95).waterway)
+    == [Waterway.reach(0), Waterway.reach(0)]
+  expect convoy.map(it => it.position(it.lead(sheet), fork, 1.05).waterway)
+    == [Waterway.reach(1), Waterway.reach(2)]
+}
