@@ -122,7 +122,8 @@ fn lead_at(place: Size, count: Size) -> Lead {
 pub fn Parcel.position(self, lead: Lead, village: Village, now: F64) -> Position {
   require @gate < village.farmers.size
   claim every hour: Hours {
-    if now == F64(hour) + 0.5 and 0 <= hour - @released <= village.farmers[@gate].route.size {
+    if F64(hour) <= now < F64(hour + 1)
+        and 0 <= hour - @released <= village.farmers[@gate].route.size {
       @is_in(result.waterway, village, hour)
     }
   }
