@@ -7,8 +7,8 @@ import ./villages { Schedule, Spot, Village }
 
 pub data Parcel { gate: Size, released: Hours, flow: Int }
 
-// How far ahead of its companions a parcel is drawn, as a part of a reach. Any more would put it in
-// the wrong reach on the half hour, which is when the clock rests.
+// How far ahead of the middle of its convoy a parcel is drawn on the half hour, as a part of a
+// reach. Any more would put it on a joint.
 pub type Lead = F64 where -0.45 <= it <= 0.45
 
 pub type Waterway = reach(Size) | ditch(gate: Size)
@@ -129,11 +129,13 @@ pub fn Parcel.position(self, lead: Lead, village: Village, now: F64) -> Position
   }
 
   route = village.farmers[@gate].route
-  progress = max(0.0, now - F64(@released) + lead)
-  leg = progress.floor().to_int_clamped(0, route.size)
+  whole_hours = now.to_int_clamped()
+  (leg, part) = (whole_hours - @released, now - F64(whole_hours))
+
+  // The lead is greatest on the half hour, and is gone by the time that the convoy passes a joint.
   Position {
     waterway: if route.get(leg) is some(reach) { :reach(reach) } else { :ditch(@gate) },
-    part: min(1.0, progress - F64(leg)),
+    part: part + lead * 2.0 * min(part, 1.0 - part),
   }
 }
 

@@ -43,3 +43,10 @@ test "parcels that set out together pass each joint on the hour, as the signs sa
   expect convoy.map(it => it.position(it.lead(sheet), fork, 1.05).waterway)
     == [Waterway.reach(1), Waterway.reach(2)]
 }
+
+test "a parcel runs from the head of a reach to its foot in the hour, and never backs up" {
+  (parcel, lead) = (Parcel { gate: 0, released: 1, flow: 2 }, each(-0.45, 0.0, 0.2, 0.45))
+  parts = List.filled_by(1000, step => parcel.position(lead, fork, 2.0 + F64(step) / 1000.0).part)
+  expect parts[0] == 0.0 and 0.99 < parts[999] < 1.0
+  for step in 1..1000 { expect 0.0 < parts[step] - parts[step - 1] < 0.002 }
+}
