@@ -77,3 +77,11 @@ test "a new turn is played to its own end, past a spill that it has no part in" 
   wait(5s)
   expect tab.texts(css(".timeline b")) == ["13:00"]
 }
+
+test "in a fork, one reach's gauge doesn't cover the other's sign" {
+  tab = open_tab("/?canal=hamlet-25")
+  tab.type("Hour on the map", "4")
+  expect tab.texts(css(".dial")) == ["4", "1"]
+  dial = tab.bounding_box(css(".dial", text: "1"))
+  expect not dial.overlaps(tab.bounding_box(css(".sign", text: "D 0/2")))
+}
