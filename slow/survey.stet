@@ -1,10 +1,12 @@
-// Sets every puzzle that a link can name, and reads the hints that solve it. That takes too long
-// for the gate, so run it after a change to the rules or the hints, or to a new version of Stet:
+// Sets every puzzle that a link can name, reads the hints that solve it, and looks over its map.
+// That takes too long for the gate, so run it after a change to any of those, or to a new version
+// of Stet:
 //
 //     stet build slow/survey.stet -o tmp/survey && tmp/survey
 import parallel
 import ../site/src/checks/fingerprints { fingerprint }
 import ../site/src/checks/reader
+import ../site/src/checks/signs
 import ../site/src/rules/puzzles { Id, Level, Puzzle }
 import ../site/src/rules/sheets { Sheet }
 
@@ -16,12 +18,12 @@ table published(level: Level) -> Str {
   :valley  => "ec055fc282bd3e61"
 }
 
-fn untruth_in(puzzle: Puzzle) -> Text? {
+fn fault_in(puzzle: Puzzle) -> Text? {
   reader.follow_hints(puzzle, Sheet(puzzle.village)) catch untrue {
     return "\"{untrue.text}\" is wrong: {untrue.why}"
   }
 
-  none
+  signs.collision_in(puzzle)
 }
 
 fn main() -> u8 {
@@ -34,9 +36,9 @@ fn main() -> u8 {
       faults += 1
     }
 
-    for at, found in parallel.map(all, puzzle => untruth_in(puzzle)) {
-      untruth = found else continue
-      Console.print("{level.title} {at + 1}: {untruth}")
+    for at, found in parallel.map(all, puzzle => fault_in(puzzle)) {
+      fault = found else continue
+      Console.print("{level.title} {at + 1}: {fault}")
       faults += 1
     }
   }

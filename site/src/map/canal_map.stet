@@ -5,7 +5,7 @@ import ../hand
 import ../rules/villages { Spot }
 import ../words
 import ./fields { Field, Gate }
-import ./geometry { Curve, Point }
+import ./geometry { Curve, Signpost }
 import ./scenery { Countryside, Sky, Sluice }
 import ./water { Parcels, Spill }
 
@@ -15,7 +15,7 @@ live land = game.puzzle.land
 live frame = geometry.frame_of(@land)
 live curves = @land.channels.map(geometry.curve_of)
 live ditches = @land.plots.map(plot => geometry.ditch_to(plot, @land))
-live sign_places = geometry.sign_places(@land)
+live signposts = geometry.signposts(@land)
 
 live reaches =
   List.filled_by(@curves.size, number => reach_at(Spot { reach: number, hour: clock.hour }))
@@ -47,7 +47,7 @@ pub view CanalMap() {
     <Canal/>
     <Sluice is_open={@reaches[0].load > 0}/>
     for gate, ditch in @ditches key gate { <Field gate={gate} place={ditch.to}/> }
-    for reach in @reaches { <Sign reach={reach} place={@sign_places[reach.number]}/> }
+    for reach in @reaches { <Sign reach={reach} post={@signposts[reach.number]}/> }
     <Parcels reaches={@curves} ditches={@ditches}/>
   </svg>
 }
@@ -55,7 +55,7 @@ pub view CanalMap() {
 // Each layer is drawn for every reach before the next, so that the reaches run into each other.
 view Canal() {
   for reach in @reaches {
-    <path class="post" d="M{reach.curve.at(0.5).text()} L{@sign_places[reach.number].text()}"/>
+    <path class="post" d="M{reach.curve.at(0.5).text()} L{@signposts[reach.number].sign.text()}"/>
     <path
       class="bank"
       class.over={reach.spills()}
@@ -77,21 +77,15 @@ view Canal() {
   }
 }
 
-view Sign(reach: Reach, place: Point) {
-  <g transform="translate({place.text()})">
-    <g class="sign" class.over={reach.spills()}>
-      <rect x="-21" y="-9" width="42" height="18" rx="5"/>
-      <text y="4"><tspan>{words.letter(reach.number)}</tspan>" {reach.load}/{reach.capacity}"</text>
-    </g>
-    if reach.reading is some(flow) {
-      <g
-        class="dial"
-        class.met={reach.load == flow}
-        transform="translate(0 {if place.y < reach.curve.at(0.5).y { -17 } else { 17 }})"
-      >
-        <circle r="9"/>
-        <text y="4">"{flow}"</text>
-      </g>
-    }
+view Sign(reach: Reach, post: Signpost) {
+  <g class="sign" class.over={reach.spills()} transform="translate({post.sign.text()})">
+    <rect x="-21" y="-9" width="42" height="18" rx="5"/>
+    <text y="4"><tspan>{words.letter(reach.number)}</tspan>" {reach.load}/{reach.capacity}"</text>
   </g>
+  if reach.reading is some(flow) {
+    <g class="dial" class.met={reach.load == flow} transform="translate({post.dial.text()})">
+      <circle r="9"/>
+      <text y="4">"{flow}"</text>
+    </g>
+  }
 }

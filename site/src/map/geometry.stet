@@ -14,6 +14,9 @@ pub data Curve { from: Point, control: Point, to: Point }
 
 pub data Frame { left: F64, top: F64, width: F64, height: F64 }
 
+// The centers of a reach's sign, and of the dial that shows on its edge when the gauge is read.
+pub data Signpost { sign: Point, dial: Point }
+
 pub fn Point.text(self) -> Text { "{@x.to_fixed(1)} {@y.to_fixed(1)}" }
 
 pub fn Point.distance_to(self, other: Point) -> F64 { (other.x - @x).hypot(other.y - @y) }
@@ -75,8 +78,19 @@ pub fn frame_of(land: Land) -> Frame {
   Frame { left: (left + right - width) / 2.0, top: -sky_height, width, height }
 }
 
+pub fn signposts(land: Land) -> List<Signpost> {
+  signs = sign_places(land)
+  List.filled_by(signs.size, reach => {
+    is_above = signs[reach].y < curve_of(land.channels[reach]).at(0.5).y
+    Signpost {
+      sign: signs[reach],
+      dial: signs[reach].moved(0.0, if is_above { -17.0 } else { 17.0 }),
+    }
+  })
+}
+
 // Where each reach's sign stands: wherever along its banks has the most room.
-pub fn sign_places(land: Land) -> List<Point> {
+fn sign_places(land: Land) -> List<Point> {
   var places = List<Point>()
   for curve in land.channels.map(curve_of) {
     var taken = obstacles(land, curve)

@@ -54,9 +54,9 @@ fn expect_layout(tab: BrowserTab, scene: Scene) {
     channel = land.channels[reach]
     expect curve.from == center(channel.from) and curve.to == center(channel.to)
     expect measures_wide(tab, ".bed", curve) == scene.puzzle.village.capacities[reach]
-    sign = geometry.sign_places(land)[reach]
+    sign = geometry.signposts(land)[reach].sign
     expect curve.distance_to(sign) < 37.0
-    expect tab.texts(css("[transform='translate({sign.text()})'] .sign tspan")) == [letter(reach)]
+    expect tab.texts(css(".sign[transform='translate({sign.text()})'] tspan")) == [letter(reach)]
   }
 
   for gate, ditch in ditch_curves(scene) {
@@ -78,6 +78,8 @@ fn expect_reaches(tab: BrowserTab, scene: Scene, hour: Int) {
     signs.push(sign)
     if spills { spilling.push(sign) }
     if scene.gauge(reach, hour) is some(flow) {
+      dial = geometry.signposts(scene.puzzle.land)[reach].dial
+      expect tab.texts(css(".dial[transform='translate({dial.text()})']")) == ["{flow}"]
       dials.push("{flow}")
       if flow == load { met.push("{flow}") }
     }
