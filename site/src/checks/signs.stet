@@ -19,6 +19,14 @@ pub fn collision_in(puzzle: Puzzle) -> Text? {
     }
   }
 
+  for reach, channel in puzzle.land.channels {
+    for step in 0..=20 {
+      point = geometry.curve_of(channel).at(F64(step) / 20.0)
+      covering = posts.find_where(post => distance(point, post.sign) == 0.0) else continue
+      return "sign {letter(covering)} lies across reach {letter(reach)}"
+    }
+  }
+
   for reading in puzzle.readings {
     (reach, dial) = (reading.spot.reach, posts[reading.spot.reach].dial)
     if not (7.0 < distance(dial, posts[reach].sign) < 9.0) {

@@ -5,7 +5,8 @@ const column_width = 58.0
 const row_height = 90.0
 const sky_height = 140.0
 const margin = 72.0
-const enough_room = 45.0
+const enough_room = 8.0
+const most_overlap = 7.0
 
 pub data Point { x: F64, y: F64 }
 
@@ -16,6 +17,8 @@ pub data Frame { left: F64, top: F64, width: F64, height: F64 }
 
 // The centers of a reach's sign, and of the dial that shows on its edge when the gauge is read.
 pub data Signpost { sign: Point, dial: Point }
+
+data Area { center: Point, width: F64, height: F64 }
 
 pub fn Point.text(self) -> Text { "{@x.to_fixed(1)} {@y.to_fixed(1)}" }
 
@@ -78,61 +81,95 @@ pub fn frame_of(land: Land) -> Frame {
   Frame { left: (left + right - width) / 2.0, top: -sky_height, width, height }
 }
 
+// Signs stand along their banks, and then each dial takes the roomiest side of its sign.
 pub fn signposts(land: Land) -> List<Signpost> {
-  signs = sign_places(land)
-  List.filled_by(signs.size, reach => {
-    is_above = signs[reach].y < curve_of(land.channels[reach]).at(0.5).y
-    Signpost {
-      sign: signs[reach],
-      dial: signs[reach].moved(0.0, if is_above { -17.0 } else { 17.0 }),
-    }
+  choices = land.channels.map(channel => sign_choices(curve_of(channel), land))
+  signs = set_apart(choices, []) else panic("the survey finds room for the signs on every map")
+  scenery = obstacles(land)
+  var figures = copy signs, posts = List<Signpost>()
+  for sign in signs {
+    dial = roomiest(dial_choices(sign.center), figures.filter(other => other != sign), scenery)
+    figures.push(dial)
+    posts.push(Signpost { sign: sign.center, dial: dial.center })
+  }
+
+  posts
+}
+
+// Picks one of each reach's choices so that no two touch, going back on any that leaves no room.
+fn set_apart(choices: [List<Area>], take placed: List<Area>) -> List<Area>? {
+  areas = choices.get(placed.size) else return placed
+  for area in areas {
+    if room_at(area, placed) < 1.0 { continue }
+    if set_apart(choices, copy placed + [area]) is some(all) { return all }
+  }
+
+  none
+}
+
+// The places along a reach's banks that aren't across another waterway, the roomiest first.
+fn sign_choices(curve: Curve, land: Land) -> List<Area> {
+  // A sign is wider than it's tall, so it can stand closer to a reach that runs across the map.
+  distance = if curve.from.y == curve.to.y { 25.0 } else { 36.0 }
+  places = [0.5, 0.35, 0.65, 0.8].flat_map(part => [
+    curve.beside(part, distance),
+    curve.beside(part, -distance),
+  ])
+  scenery = obstacles(land, except: curve)
+  places
+    .map(place => Area { center: place, width: 42.0, height: 18.0 })
+    .filter(area => room_at(area, scenery) > -most_overlap)
+    .sorted_by(area => -room_at(area, scenery))
+}
+
+fn dial_choices(sign: Point) -> List<Area> {
+  offsets = [
+    (0.0, -17.0), (0.0, 17.0), (-29.0, 0.0), (29.0, 0.0),
+    (-14.0, -17.0), (14.0, -17.0), (-14.0, 17.0), (14.0, 17.0),
+  ]
+  offsets.map(((right, down)) => Area {
+    center: sign.moved(right, down),
+    width: 18.0,
+    height: 18.0,
   })
 }
 
-// Where each reach's sign stands: wherever along its banks has the most room.
-fn sign_places(land: Land) -> List<Point> {
-  var places = List<Point>()
-  for curve in land.channels.map(curve_of) {
-    var taken = obstacles(land, curve)
-    for place in places {
-      taken.extend([place.moved(-12.0, 0.0), place.moved(12.0, 0.0)])
-    }
+// Keeping off the other figures comes first, since a little of a bank or a field won't be missed.
+fn roomiest(choices: [Area], figures: [Area], scenery: [Area]) -> Area {
+  best = choices.max_by(choice => {
+    room = room_at(choice, figures)
+    if room < 0.0 { room - 100.0 } else { min(room, room_at(choice, scenery)) }
+  })
 
-    // A sign is wider than it's tall, so it can stand closer to a reach that runs across the map.
-    distance = if curve.from.y == curve.to.y { 25.0 } else { 36.0 }
-    var best = curve.beside(0.5, distance)
-    for part in [0.5, 0.35, 0.65] {
-      for place in [curve.beside(part, distance), curve.beside(part, -distance)] {
-        if room_at(place, taken) > room_at(best, taken) { best = place }
-      }
-    }
-
-    places.push(best)
-  }
-
-  places
+  best else panic("there's always a choice")
 }
 
-// Points along the other reaches and the ditches, and down the sides of the fields.
-fn obstacles(land: Land, own: Curve) -> List<Point> {
+// The fields, and the stretches of the reaches and the ditches where parcels are seen.
+fn obstacles(land: Land, except: Curve? = none) -> List<Area> {
   curves = land.channels.map(curve_of) + land.plots.map(plot => ditch_to(plot, land))
-  var points = List<Point>()
-  for curve in curves.filter(other => other != own) {
-    for part in [0.2, 0.5, 0.8] { points.push(curve.at(part)) }
+  var areas = List<Area>()
+  for curve in curves.filter(other => other != except) {
+    for part in [0.2, 0.35, 0.5, 0.65, 0.8] {
+      areas.push(Area { center: curve.at(part), width: 20.0, height: 20.0 })
+    }
   }
 
   for plot in land.plots {
-    for right in [-44.0, 44.0] {
-      for down in [-24.0, 6.0, 36.0] { points.push(center(plot.tile).moved(right, down)) }
-    }
+    areas.push(Area { center: center(plot.tile).moved(0.0, 7.5), width: 88.0, height: 75.0 })
   }
 
-  points
+  areas
 }
 
-fn room_at(point: Point, taken: [Point]) -> F64 {
+// The gap to the nearest of some areas, which is negative if they overlap.
+fn room_at(area: Area, taken: [Area]) -> F64 {
   var room = enough_room
-  for other in taken { room = min(room, point.distance_to(other)) }
+  for other in taken {
+    across = (area.center.x - other.center.x).abs() - (area.width + other.width) / 2.0
+    down = (area.center.y - other.center.y).abs() - (area.height + other.height) / 2.0
+    room = min(room, max(across, down))
+  }
+
   room
 }
 
