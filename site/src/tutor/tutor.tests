@@ -1,6 +1,6 @@
 import test_tabs { css, open_tab }
 import ../checks/waterworks
-import ../playing { cell, pick, remark, row }
+import ../playing { cell, pick, remark, row, solve }
 import ../rules/puzzles { Level, Puzzle }
 
 with test_tabs
@@ -51,6 +51,14 @@ test "a hint clears up mistakes first" {
   expect remark(tab) == "Your mark for Leila at 9:00 is mistaken."
   tab.click("Rub it out")
   expect tab.count(css(".flowing, .mark")) == 0
+}
+
+test "a stray mark isn't called a mistake once the puzzle is solved" {
+  tab = open_tab("/")
+  tab.right_click(cell("Leila", 9))
+  solve(tab)
+  tab.press("h")
+  expect remark(tab).ends_with("The schedule is rebuilt!")
 }
 
 test "a hint stays through penciling, but not through Escape or a change of puzzle" {
