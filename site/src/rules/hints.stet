@@ -26,6 +26,7 @@ spec fn has_no_wrong_turn(sheet: Sheet, puzzle: Puzzle) -> Bool {
 
 // Mistakes come first, since nothing sound can be built on them. A solved sheet gets no hint.
 pub fn hint_for(puzzle: Puzzle, sheet: Sheet) -> Hint? {
+  claim if sheet.schedule == puzzle.answer { result is none }
   claim if sheet.village == puzzle.village {
     match result {
       none => sheet.schedule == puzzle.answer
