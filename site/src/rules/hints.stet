@@ -39,6 +39,8 @@ pub fn hint_for(puzzle: Puzzle, sheet: Sheet) -> Hint? {
     }
   }
 
+  if sheet.schedule == puzzle.answer { return none }
+
   for gate, turn in sheet.schedule {
     if turn is not none and turn != puzzle.answer[gate] { return :wrong_turn(gate) }
   }
