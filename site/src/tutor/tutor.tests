@@ -79,6 +79,13 @@ test "a double click on the last hint doesn't skip the ending" {
   expect tab.texts(css(".numbers b")) == ["No. 1 ✓"]
 }
 
+test "a double click on Hint points out a wrong turn, and doesn't clear it" {
+  tab = open_tab("/")
+  pick(tab, "Idris", 8, 9)
+  tab.double_click("Hint")
+  expect row(tab, 1) == "..22...." and tab.is_visible("Clear it")
+}
+
 test "on every page of every hint, the marks that it shows are true of the answer" {
   set_time_limit(120s)
   id = Id { level: each(Level.hamlet, Level.village), number: 2 }
