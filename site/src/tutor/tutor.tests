@@ -1,4 +1,4 @@
-import test_tabs { css, open_tab }
+import test_tabs { css, open_tab, wait }
 import ../checks/waterworks
 import ../playing { cell, pick, remark, row, solve }
 import ../rules/puzzles { Level, Puzzle }
@@ -84,6 +84,24 @@ test "a double click on Hint points out a wrong turn, and doesn't clear it" {
   pick(tab, "Idris", 8, 9)
   tab.double_click("Hint")
   expect row(tab, 1) == "..22...." and tab.is_visible("Clear it")
+}
+
+test "a double click only changes the sheet if the button said that it would" {
+  tab = open_tab("/")
+  tab.set_reduced_motion(true)
+  pick(tab, "Idris", 8, 9)
+  tab.right_click(cell("Leila", 9))
+  var seen = Set<Text>()
+  while not tab.is_visible("Next canal") {
+    (label, before) = (tab.texts(css(".next"))[0], tab.stored(:local, "progress"))
+    seen.add(label)
+    tab.double_click(label)
+    expect (tab.stored(:local, "progress") == before) == (label is "Hint" | "Go on")
+    expect tab.address() == "/?canal=spring-1"
+    wait(1s)
+  }
+
+  expect seen == Set.of(["Hint", "Go on", "Clear it", "Rub it out", "Fill it in"])
 }
 
 test "on every page of every hint, the marks that it shows are true of the answer" {
