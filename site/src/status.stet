@@ -31,9 +31,10 @@ fn next_label() -> Text {
 }
 
 fn go_on(event: PointerEvent) {
+  // A double click's first half changes what the button does, so its second may only turn a page.
+  if event.click_count > 1 and tutor.pages_left == 0 { return }
+
   if game.is_solved {
-    // The first click of a double click may be what solved it.
-    if event.click_count > 1 { return }
     hand.open_puzzle(game.saved.next_unsolved(game.id.level, from: game.id.number))
   } else if tutor.lesson is not none and tutor.pages_left == 0 {
     hand.follow_hint()
