@@ -1,4 +1,4 @@
-import test_tabs { BrowserTab, css }
+import test_tabs { BrowserTab, css, open_tab }
 import ./checks/waterworks { hours_from_sluice, hours_to_gate }
 import ./map/geometry
 import ./playing { cell }
@@ -74,4 +74,12 @@ test "a reach's water is traced on to each gate that it can get to by dusk" {
         == "You send {scene.load(reach, hour)} down reach {scenes.letter(reach)} at {hour + 6}:00{gauge}. {onward}"
     }
   }
+}
+
+test "the key to the gauges comes back when the keyboard leaves the grid" {
+  tab = open_tab("/")
+  tab.focus(cell("Idris", 8))
+  expect not tab.has_text(css(".legend"), "sent too much")
+  tab.press("shift+tab")
+  expect tab.is_focused("Hint") and tab.has_text(css(".legend"), "sent too much")
 }
