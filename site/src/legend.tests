@@ -83,3 +83,22 @@ test "the key to the gauges comes back when the keyboard leaves the grid" {
   tab.press("shift+tab")
   expect tab.is_focused("Hint") and tab.has_text(css(".legend"), "sent too much")
 }
+
+test "however the player points at a cell and leaves it, the hint's own trace comes back" {
+  tab = open_tab("/")
+  for label in ["Hint", "Go on"] { tab.click(label) }
+  (hinted, target) = (legend(tab), each(cell("Idris", 12), cell("Reach D", 12)))
+  (arrive, leave) = each(("hover", "hover"), ("focus", "tab"), ("tap", "tap"))
+  for (how, at) in [(arrive, target), (leave, css("h1"))] {
+    match how {
+      "hover" => tab.hover(at)
+      "focus" => tab.focus(at)
+      "tab" => tab.press("shift+tab")
+      else => tab.tap(at)
+    }
+
+    expect (legend(tab) == hinted) == (at != target)
+  }
+
+  expect tab.count(css("#reach-1-1.traced")) == 1
+}
