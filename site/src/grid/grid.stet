@@ -14,6 +14,7 @@ pub view Grid() {
     aria-label="Schedule"
     style.--hours={game.village.day}
     on.pointerleave={if not event.touch { hand.point_at(none) }}
+    on.focusout={hand.point_at(none)}
   >
     <Hours title="Gate" measure="share" tail="flow × hours"/>
     for gate, farmer in game.village.farmers key gate {
