@@ -17,6 +17,13 @@ test "the keys alone can draw a turn, mark an hour and clear the turn" {
   expect row(tab, 1) == "..22...."
 }
 
+test "a capital X or O, as Caps Lock gives, pencils an hour too" {
+  tab = open_tab("/")
+  tab.press_in(cell("Idris", 8), "X")
+  tab.press_in(cell("Idris", 9), "O")
+  expect tab.count(css("#gate-1-2 .mark-shut, #gate-1-3 .mark-open")) == 2
+}
+
 test "the arrows go on into the reaches, where Enter shows the hour on the map" {
   tab = open_tab("/")
   tab.focus(cell("Leila", 13))
