@@ -37,16 +37,16 @@ pub fn settle_on(target: Trace) {
 
 pub fn press_key(event: KeyEvent) {
   if event.ctrl or event.meta or event.alt { return }
-  match (event.key, @place) {
-    ("ArrowLeft", _) => step(0, -1)
-    ("ArrowRight", _) => step(0, 1)
-    ("ArrowUp", _) => step(-1, 0)
-    ("ArrowDown", _) => step(1, 0)
-    ("Enter" | " ", :reach(spot)) => hand.inspect(spot)
-    ("Enter" | " ", :gate(cell)) => tap(event, cell, hand.pencil)
+  match (event.key.lower_ascii(), @place) {
+    ("arrowleft", _) => step(0, -1)
+    ("arrowright", _) => step(0, 1)
+    ("arrowup", _) => step(-1, 0)
+    ("arrowdown", _) => step(1, 0)
+    ("enter" | " ", :reach(spot)) => hand.inspect(spot)
+    ("enter" | " ", :gate(cell)) => tap(event, cell, hand.pencil)
     ("x", :gate(cell)) => tap(event, cell, Mark.shut)
     ("o", :gate(cell)) => tap(event, cell, Mark.open)
-    ("Backspace" | "Delete", :gate(cell)) => hand.shut_gate(cell.gate)
+    ("backspace" | "delete", :gate(cell)) => hand.shut_gate(cell.gate)
     else => return
   }
 
