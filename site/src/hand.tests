@@ -56,6 +56,16 @@ test "a touch that's interrupted changes nothing" {
   expect row(tab, 1) == "........"
 }
 
+test "a second finger that brushes the grid doesn't throw a drag away" {
+  tab = open_tab("/")
+  tab.finger_down(cell("Idris", 8), 10.0, 10.0)
+  tab.finger_move(cell("Idris", 9), 10.0, 10.0)
+  tab.finger_down(cell("Amina", 12), 10.0, 10.0, finger: 2)
+  tab.finger_up(finger: 2)
+  tab.finger_up()
+  expect row(tab, 1) == "..22...." and row(tab, 0) == "........"
+}
+
 test "only the schedule that meets the gauges wins" {
   tab = open_tab("/")
   solve(tab)
