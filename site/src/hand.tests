@@ -66,6 +66,22 @@ test "a second finger that brushes the grid doesn't throw a drag away" {
   expect row(tab, 1) == "..22...." and row(tab, 0) == "........"
 }
 
+test "a drag follows only the finger that began it, wherever another one lands" {
+  tab = open_tab("/")
+  tab.set_reduced_motion(true)
+  tab.finger_down(cell("Idris", 8), 10.0, 10.0)
+  tab.finger_move(cell("Idris", 9), 10.0, 10.0)
+  stray = each(cell("Idris", 13), cell("Leila", 6), cell("Reach A", 9))
+  tab.finger_down(stray, 10.0, 10.0, finger: 2)
+  tab.finger_move(stray, 12.0, 10.0, finger: 2)
+  tab.finger_up(finger: 2)
+  expect row(tab, 1) == "..22...." and tab.is_disabled("Undo")
+  tab.finger_move(cell("Idris", 11), 10.0, 10.0)
+  tab.finger_up()
+  tab.reload()
+  expect row(tab, 1) == "..1111.." and tab.count(css(".flowing")) == 4
+}
+
 test "only the schedule that meets the gauges wins" {
   tab = open_tab("/")
   solve(tab)
