@@ -9,6 +9,9 @@ import ../tutor/tutor
 import ../words
 import ./cursor
 
+// The pointer that made the latest press.
+var pressed_by = 0
+
 pub view GateRow(gate: Size, farmer: Farmer, turn: Turn?) {
   live stroke = if hand.stroke?.gate == gate { hand.stroke } else { none }
 
@@ -60,9 +63,9 @@ view GateCell(cell: Cell, farmer: Farmer, turn: Turn?, stroke: Stroke?) {
     on.keydown={cursor.press_key(event)}
     on.pointerdown={press(event, cell)}
     on.contextmenu.prevent={}
-    on.pointermove={hand.move_to(cell_under(event, cell))}
-    on.pointerup={hand.release()}
-    on.pointercancel={hand.let_go()}
+    on.pointermove={if not is_stray(event) { hand.move_to(cell_under(event, cell)) }}
+    on.pointerup={if not is_stray(event) { hand.release() }}
+    on.pointercancel={if not is_stray(event) { hand.let_go() }}
   >
     if turn is some(taken) and @flow > 0 {
       <span
@@ -81,8 +84,15 @@ view GateCell(cell: Cell, farmer: Farmer, turn: Turn?, stroke: Stroke?) {
   </div>
 }
 
+// While one finger is drawing, any others are ignored.
+fn is_stray(event: PointerEvent) -> Bool {
+  hand.stroke is some(stroke) and stroke.stage != :waiting and event.id != @pressed_by
+}
+
 // The mouse's second button marks hours as shut, whichever tool is chosen.
 fn press(event: PointerEvent, cell: Cell) {
+  if is_stray(event) { return }
+  @pressed_by = event.id
   match event.button {
     0 => hand.press(cell, cells_across(event), hand.pencil)
     2 => hand.press(cell, cells_across(event), Mark.shut)
