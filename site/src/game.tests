@@ -1,6 +1,6 @@
 import json
 import test_tabs { BrowserTab, css, open_tab }
-import ./playing { cell, pick, row, solve }
+import ./playing { cell, pick, remark, row, solve }
 import ./rules/progress { SavedSheet, SavedTurn }
 
 with test_tabs
@@ -53,6 +53,14 @@ test "saved turns that break the rules are left out" {
   ]
   tab.store(:local, "progress", `{"sheets":{"spring-1":{"turns":[` + turns.join(",") + `]}}}`)
   expect row(tab, 1) == "..22...." and tab.count(css(".flowing")) == 2
+}
+
+test "saved marks that are off the grid are left out" {
+  tab = open_tab("/")
+  marks = `{"cell":{"gate":0,"hour":20},"mark":"open"},{"cell":{"gate":9,"hour":3},"mark":"shut"}`
+  tab.store(:local, "progress", `{"sheets":{"spring-1":{"marks":[` + marks + `]}}}`)
+  tab.click("Hint")
+  expect remark(tab).starts_with("Look at Amina.") and tab.is_disabled("Start over")
 }
 
 test "two tabs add to the same sheet, even in the middle of each other's turns" {
