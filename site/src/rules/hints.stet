@@ -46,7 +46,7 @@ pub fn hint_for(puzzle: Puzzle, sheet: Sheet) -> Hint? {
   }
 
   for cell, mark in sheet.marks {
-    some(some(turn)) = puzzle.answer.get(cell.gate) else continue
+    turn = puzzle.answer[cell.gate] else panic("an answer has every turn")
     if turn.covers(cell.hour) != (mark == :open) { return :wrong_mark(cell) }
   }
 

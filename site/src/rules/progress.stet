@@ -33,7 +33,8 @@ pub fn Progress.keep(edit self, id: Id, sheet: Sheet, is_solved: Bool) {
   if is_solved { saved.was_solved = true }
 }
 
-// What's saved may have been edited by hand, so any turn that breaks the rules is left out.
+// What's saved may have been edited by hand, so a turn or a mark that doesn't fit this puzzle is
+// left out.
 pub fn Progress.sheet_for(self, id: Id, village: Village) -> Sheet {
   claim result.village == village
 
@@ -44,7 +45,10 @@ pub fn Progress.sheet_for(self, id: Id, village: Village) -> Sheet {
     sheet.open_gate(turn.gate, turn.start, turn.hours) catch _ { continue }
   }
 
-  for note in saved.marks { sheet.set_mark(note.cell, note.mark) }
+  for note in saved.marks {
+    if sheet.has_cell(note.cell) { sheet.set_mark(note.cell, note.mark) }
+  }
+
   sheet
 }
 

@@ -59,7 +59,12 @@ pub fn Sheet.shut_gate(edit self, gate: Size) {
   @schedule[gate] = none
 }
 
+pub fn Sheet.has_cell(self, cell: Cell) -> Bool {
+  cell.gate < @schedule.size and cell.hour < @village.day
+}
+
 pub fn Sheet.set_mark(edit self, cell: Cell, mark: Mark?) {
+  require @has_cell(cell)
   claim @marks.get(cell) == mark
   claim every other: Cell {
     other == cell or @marks.get(other) == (old @marks).get(other)
