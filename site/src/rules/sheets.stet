@@ -18,7 +18,9 @@ pub type Sheet {
   claim every gate, entry in @schedule {
     if entry is some(turn) { @village.farmers[gate].may_take(turn, @village.day) }
   }
-  claim every cell, _ in @marks { cell.gate < @village.farmers.size and cell.hour < @village.day }
+  claim every cell, _ in @marks {
+    cell.gate < @village.farmers.size and cell.hour < @village.day
+  }
 
 pub fn Sheet.new(take village: Village) -> Sheet {
   schedule: Schedule = List.filled(village.farmers.size, none)

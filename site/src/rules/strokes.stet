@@ -16,6 +16,8 @@ pub data Stroke { gate: Size, from: Int, to: Int, grip: Grip, stage: Stage }
 
 pub data Span { start: Int, hours: Int }
 
+spec fn Span.is_of(self, turn: Turn) -> Bool { @start == turn.start and @hours == turn.hours }
+
 // `across` is how far into the cell the press was, from 0 to 1.
 pub fn begin(sheet: Sheet, cell: Cell, across: F64, pencil: Mark?) -> Stroke {
   grip: Grip = match pencil {
@@ -44,6 +46,13 @@ pub fn Stroke.is_complete(self) -> Bool { @stage == :dragged or @grip is :pencil
 
 // The hours that the stroke covers. It stops at the gate's first possible hour, and at dusk.
 pub fn Stroke.span(self, sheet: Sheet) -> Span {
+  claim if @grip is :stretch(anchor)
+      and sheet.village.farmers[@gate].route.size <= @to < sheet.village.day {
+    result.start == min(anchor, @to) and result.start + result.hours - 1 == max(anchor, @to)
+  }
+
+  claim if @grip is :slide(turn) { result.hours == turn.hours }
+
   (first, day) = (sheet.village.farmers[@gate].distance(), sheet.village.day)
   end = @to.clamp(first, day - 1)
   match @grip {
@@ -66,6 +75,18 @@ pub fn Stroke.apply(self, edit sheet: Sheet) fails Refusal {
   claim if @grip is :pencil(_) { sheet.schedule == old sheet.schedule }
   claim every other, entry in old sheet.schedule {
     other == @gate or sheet.schedule[other] == entry
+  }
+
+  // A stroke draws the hours that it covers, and isn't refused if they make a fair turn.
+  claim if succeeds and @grip is not :pencil(_) {
+    sheet.schedule[@gate] is some(turn) and @span(old sheet).is_of(turn)
+  }
+
+  claim every turn: Turn {
+    if @span(old sheet).is_of(turn)
+        and turns.is_fair(turn, old sheet.village.farmers[@gate], old sheet.village.day) {
+      succeeds
+    }
   }
 
   Span { start, hours } = @span(sheet)
