@@ -163,6 +163,19 @@ pub fn certainty(turns: [Turn], hour: Int) -> Mark? {
 
 // Does what the hint advises, and returns the gate that it's about.
 pub fn Hint.apply(self, edit sheet: Sheet) -> Size {
+  // What a hint fills in is the answer's turn, and it changes no other.
+  claim every puzzle: Puzzle {
+    if old sheet.village == puzzle.village
+        and self is :argument(argument)
+        and argument.holds_for(puzzle.answer, puzzle.village) {
+      result == argument.gate and sheet.schedule[result] == puzzle.answer[result]
+    }
+  }
+
+  claim every other, entry in old sheet.schedule {
+    other == result or sheet.schedule[other] == entry
+  }
+
   match self {
     :wrong_turn(gate) => {
       sheet.shut_gate(gate)
@@ -173,7 +186,8 @@ pub fn Hint.apply(self, edit sheet: Sheet) -> Size {
       cell.gate
     }
     :argument(argument) => {
-      turn = argument.options_after(argument.steps.size, sheet.village)[argument.gate][0]
+      left = argument.options_after(argument.steps.size, sheet.village)[argument.gate]
+      [turn] = left else panic("an argument leaves one turn")
       sheet.open_gate(argument.gate, turn.start, turn.hours) catch _ {
         panic("an option is always a possible turn")
       }
