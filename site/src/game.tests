@@ -63,6 +63,14 @@ test "saved marks that are off the grid are left out" {
   expect remark(tab).starts_with("Look at Amina.") and tab.is_disabled("Start over")
 }
 
+test "progress that can't be read is set aside, and isn't lost at the next save" {
+  tab = open_tab("/")
+  damaged = `{"sheets":{"spring-2":{"turns":[{"gate":0,"start":30,"hours":5}],"was_solved":true}}}`
+  tab.store(:local, "progress", damaged)
+  tab.press_in(cell("Idris", 8), "x")
+  expect tab.count(css(".mark")) == 1 and tab.stored(:local, "progress.unread") == damaged
+}
+
 test "two tabs add to the same sheet, even in the middle of each other's turns" {
   (one, other) = (open_tab("/"), open_tab("/"))
   one.click(cell("Idris", 8))
