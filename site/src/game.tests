@@ -127,3 +127,12 @@ test "the game can be played when the browser won't save it" {
   solve(tab)
   expect tab.is_visible("Next canal")
 }
+
+test "when the browser stops saving, an edit doesn't go back to the last sheet that it saved" {
+  tab = open_tab("/")
+  tab.press_in(cell("Idris", 8), "x")
+  tab.set_storage_full(true)
+  for hour in [9, 10, 11] { tab.press_in(cell("Idris", hour), "x") }
+  tab.click("Undo")
+  expect tab.count(css(".mark")) == 3
+}
