@@ -11,6 +11,19 @@ only been tried in Chromium.
     stet prove --thorough
     stet test --thorough --scripts
 
+## Questions for the owner
+
+- **Should every puzzle have a gauge?** In 66 Springs and 2 Hamlets, such as Spring 216, the narrow
+  reaches settle everything, so no reading is taken and the tally says "0 of 0 gauges". Setting them
+  again would change the puzzles behind those links.
+- **Is a pause acceptable as a hard Valley opens?** The page does nothing else while it sets a puzzle,
+  which takes about a second for Valley 184. The alternative is to set it in a worker.
+- **Should Start over ask first?** It can be undone, but only until the page is reloaded or another
+  puzzle is opened.
+- **Should damaged progress be salvaged?** If any of the saved text can't be read, as when an hour has
+  been edited to 30, the page starts afresh and keeps that text under "progress.unread". The
+  alternative is to read each sheet by itself.
+
 ## Playing
 
 - Drag along a farmer's row, or click a turn's first and last hours. Drag a turn to slide it, or one
@@ -19,6 +32,7 @@ only been tried in Chromium.
 - Hint points out a mistake, or else talks you through the deduction of one more turn.
 - There are four sizes, from three gates to eight, each with puzzles numbered up to 9,999. The
   address names the puzzle, and your work is kept in the browser.
+- Tabs share that work. Undo is forgotten when another tab changes the same sheet.
 
 ## The rules
 
@@ -36,7 +50,8 @@ it's wrong. Spilled water is still counted in the reaches below.
 
 - **Shares.** Every turn on the player's sheet gives exactly that farmer's share, after water can
   arrive and before the day ends. No such turn is refused, and a refusal leaves the sheet as it was.
-  A stroke changes no other farmer's turn, and a pencil changes no turn at all.
+  A stroke draws the hours that it covers and changes no other farmer's turn. A pencil changes no
+  turn at all, and every mark is on the grid.
 - **The canal.** Its branches never run together again, and each farmer's route runs unbroken along
   the map's reaches, from the sluice to a joint beside their field.
 - **The delay.** What a gate takes has spent one hour in each reach of its route, in order, and has
@@ -47,12 +62,12 @@ it's wrong. Spilled water is still counted in the reaches below.
   its capacity, and every reading is matched.
 - **One answer.** Deduction never strikes out a turn that belongs to a solution, so no schedule but a
   puzzle's answer keeps the rules.
-- **Parcels.** Each parcel is an hour of its own farmer's turn. On the half hour, which is where the
-  clock rests, it's placed in the reach or ditch that the delay calls for, and the parcels in a reach
-  add up to its load. While the day is running, one that has companions can be a little ahead or
-  behind.
-- **Hints.** A turn or a mark that a hint calls wrong is wrong, and only a solved sheet gets no hint.
-  No step of a hint rules out a turn of the answer.
+- **Parcels.** Each parcel is an hour of its own farmer's turn. At every moment it's placed in the
+  reach or ditch that the delay calls for, and the parcels in a reach add up to its load. How far
+  along it's drawn is only tested.
+- **Hints.** A turn or a mark that a hint calls wrong is wrong, and a sheet gets a hint exactly when
+  it isn't solved. No step of a hint rules out a turn of the answer, and the turn that it fills in is
+  the answer's.
 - **Links.** The name that a puzzle gets in a link or a saved sheet reads back as the same size and
   number.
 
@@ -64,6 +79,7 @@ rules, and draws and words what they return, is only tested.
 
 - That a puzzle's answer does solve it, and that deduction gets there. A puzzle that fails is thrown
   away, and another is set in its place.
+- That a hint's argument leaves just one turn, before it's filled in.
 - That hours and flows are in range, including those in saved progress.
 
 ## What's only tested
@@ -74,6 +90,7 @@ about eight minutes on four cores.
 - Setting a puzzle finishes, and a number gives the puzzle that it always has.
 - Hints lead from a blank sheet to the answer, each settles one turn, and each sentence in them is
   true. The gate also starts from sheets that are partly filled in.
+- There's room for the map's signs. No sign or dial covers another, and no sign lies across a reach.
 
 These are tested only on samples.
 
@@ -82,9 +99,11 @@ These are tested only on samples.
   each hour and compared with a model that carries water down the map.
 - That deduction needs every reading, that no tile of the map is used twice, and that no parcel is
   missing from a ditch.
-- Tracing, the marks that a hint shows, saving, Undo, the clock, the pointer and the keys.
+- Tracing, the marks that a hint shows, saving, Undo, the clock, the pointer and the keys. That
+  includes two tabs at once, and one that missed the other's save.
 
-Nothing checks colors or the scenery, or that the map's signs keep clear of each other.
+Nothing checks colors or the scenery. In a tight fork, two signs can stand one above the other, with
+only their posts to say which reach each is for, and a parcel can pass over a sign's corner.
 
 ## The code
 
@@ -96,7 +115,8 @@ arithmetic, apart from the rules'.
 A puzzle is made afresh from its size and number. So a change to the table of sizes, to how random
 numbers are drawn, or to what deduction can work out changes the puzzles behind people's links and
 saved sheets. The fingerprints in checks/ and in the survey are there to stop that, so don't update
-them to suit a change. After changing the rules or the hints, or Stet's version, run:
+them to suit a change. After changing the rules, the hints, the map's layout or Stet's version,
+run:
 
     stet build slow/survey.stet -o tmp/survey && tmp/survey
 
