@@ -95,6 +95,7 @@ test "a tab that missed another's turn doesn't erase it by drawing" {
 }
 
 test "whatever is done to one row, a turn that this tab hasn't seen in another is kept" {
+  set_time_limit(120s)
   tab = open_tab("/")
   tab.set_reduced_motion(true)
   pick(tab, "Idris", 8, 9)

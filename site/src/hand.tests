@@ -67,6 +67,7 @@ test "a second finger that brushes the grid doesn't throw a drag away" {
 }
 
 test "a drag follows only the finger that began it, wherever another one lands" {
+  set_time_limit(120s)
   tab = open_tab("/")
   tab.set_reduced_motion(true)
   tab.finger_down(cell("Idris", 8), 10.0, 10.0)

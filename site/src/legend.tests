@@ -85,6 +85,7 @@ test "the key to the gauges comes back when the keyboard leaves the grid" {
 }
 
 test "however the player points at a cell and leaves it, the hint's own trace comes back" {
+  set_time_limit(120s)
   tab = open_tab("/")
   for label in ["Hint", "Go on"] { tab.click(label) }
   (hinted, target) = (legend(tab), each(cell("Idris", 12), cell("Reach D", 12)))

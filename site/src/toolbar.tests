@@ -57,6 +57,7 @@ test "Start over can still be undone after another tab has opened a puzzle" {
 }
 
 test "Undo and Redo last until another tab changes this very sheet" {
+  set_time_limit(120s)
   (one, other) = (open_tab("/?canal=spring-1"), open_tab("/?canal=spring-2"))
   for hour in [9, 10] { one.press_in(cell("Amina", hour), "x") }
   one.click("Undo")

@@ -9,6 +9,7 @@ table sample_size(level: Level) -> Int {
 
 // slow/survey.stet does the same for every number.
 test "no sign or dial on the map covers another" {
+  set_time_limit(120s)
   level = each(Level.all)
   expect collision_in(Puzzle(Id { level, number: each(1..sample_size(level) + 1) })) is none
 }

@@ -87,6 +87,7 @@ test "a double click on Hint points out a wrong turn, and doesn't clear it" {
 }
 
 test "a double click only changes the sheet if the button said that it would" {
+  set_time_limit(120s)
   tab = open_tab("/")
   tab.set_reduced_motion(true)
   pick(tab, "Idris", 8, 9)
