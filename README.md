@@ -11,19 +11,6 @@ only been tried in Chromium.
     stet prove --thorough
     stet test --thorough --scripts
 
-## Questions for the owner
-
-- **Should every puzzle have a gauge?** In 66 Springs and 2 Hamlets, such as Spring 216, the narrow
-  reaches settle everything, so no reading is taken and the tally says "0 of 0 gauges". Setting them
-  again would change the puzzles behind those links.
-- **Is a pause acceptable as a hard Valley opens?** The page does nothing else while it sets a puzzle,
-  which takes about a second for Valley 184. The alternative is to set it in a worker.
-- **Should Start over ask first?** It can be undone, but only until the page is reloaded or another
-  puzzle is opened.
-- **Should damaged progress be salvaged?** If any of the saved text can't be read, as when an hour has
-  been edited to 30, the page starts afresh and keeps that text under "progress.unread". The
-  alternative is to read each sheet by itself.
-
 ## Playing
 
 - Drag along a farmer's row, or click a turn's first and last hours. Drag a turn to slide it, or one
@@ -33,6 +20,8 @@ only been tried in Chromium.
 - There are four sizes, from three gates to eight, each with puzzles numbered up to 9,999. The
   address names the puzzle, and your work is kept in the browser.
 - Tabs share that work. Undo is forgotten when another tab changes the same sheet.
+- Start over doesn't ask first. The remark then says that Undo brings the sheet back, until the next
+  stroke or hint, and only while that's true.
 
 ## The rules
 
@@ -45,6 +34,14 @@ Where the brief is silent, the page decides as follows. Flows and hours are whol
 doesn't wrap round: the sluice opens at 6:00 at the earliest, and every turn ends within the grid.
 A turn with the wrong amount is refused, but one that clashes can be drawn, so that you can see why
 it's wrong. Spilled water is still counted in the reaches below.
+
+## Limits
+
+- The page does nothing else while it sets a puzzle, so a hard Valley pauses as it opens. Valley 184
+  takes about a second.
+- In a tight fork, two signs can stand one above the other, with only their posts to say which reach
+  each is for. A parcel can also pass over a sign's corner.
+- If two tabs save within milliseconds, one change can be lost, since browser storage has no lock.
 
 ## What's proved
 
@@ -102,8 +99,7 @@ These are tested only on samples.
 - Tracing, the marks that a hint shows, saving, Undo, the clock, the pointer and the keys. That
   includes two tabs at once, and one that missed the other's save.
 
-Nothing checks colors or the scenery. In a tight fork, two signs can stand one above the other, with
-only their posts to say which reach each is for, and a parcel can pass over a sign's corner.
+Nothing checks colors or the scenery.
 
 ## The code
 
