@@ -1,6 +1,7 @@
 // The puzzle that's open, and the player's sheet for it.
 import router
 import storage
+import tab
 import extra/undo
 import ./rules/progress { Progress }
 import ./rules/puzzles { Id, Puzzle }
@@ -12,6 +13,11 @@ pub var history = undo.History<Sheet>.new()
 
 // The sheet as this tab left it, which is where its history leads.
 var last_written: Sheet? = none
+
+// Start over made the latest change, and the player hasn't gone on to anything else.
+var was_just_cleared = false
+
+pub live offers_undo = @was_just_cleared and @history.can_undo()
 
 live slot = storage.slot("progress", Progress {}, on.outside_change: forget_stale_history())
 
@@ -30,6 +36,13 @@ task keep_address {
   restart on @id
 
   router.replace("?canal={@id.text()}")
+}
+
+// A tab that was frozen would otherwise go on offering an Undo that another's save has ruled out.
+task catch_up {
+  run while tab.visible
+
+  @slot.read_again()
 }
 
 // Once another tab has changed this sheet, Undo would erase that tab's work.
@@ -53,6 +66,13 @@ pub fn change<E>(make_change: fn(edit Sheet) fails E) fails E {
   save(changed)
 }
 
+pub fn clear() {
+  change(it => it = Sheet(@village))
+  @was_just_cleared = true
+}
+
+pub fn stop_offering_undo() { @was_just_cleared = false }
+
 pub fn step_back() {
   @slot.read_again()
   var earlier = copy @sheet
@@ -68,5 +88,6 @@ pub fn step_forward() {
 fn save(changed: Sheet) {
   (current, solves) = (@id, @village.is_solved_by(changed.schedule, @puzzle.readings))
   @last_written = changed
+  stop_offering_undo()
   @slot.change(it => it.keep(current, changed, solves))
 }

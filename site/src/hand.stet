@@ -3,7 +3,7 @@ import ./clock
 import ./game
 import ./narration
 import ./rules/puzzles { Id }
-import ./rules/sheets { Cell, Mark, Sheet }
+import ./rules/sheets { Cell, Mark }
 import ./rules/strokes { Stroke }
 import ./rules/traces { Trace }
 import ./rules/villages { Spot }
@@ -25,6 +25,7 @@ pub live sheet = if @stroke is some(stroke) { stroke.preview(game.sheet) } else 
 
 pub fn press(cell: Cell, across: F64, mark: Mark?) {
   @complaint = none
+  game.stop_offering_undo()
   if mark is none
       and @stroke is some(stroke)
       and stroke.stage == :waiting
@@ -125,13 +126,15 @@ pub fn redo() {
 
 pub fn start_over() {
   let_go()
-  game.change(it => it = Sheet(game.village))
+  tutor.dismiss()
+  game.clear()
   clock.show(0)
 }
 
 pub fn ask_for_hint() {
   let_go()
   point_at(none)
+  game.stop_offering_undo()
   tutor.ask()
   if @traced is some(:reach(spot)) { clock.show(spot.hour) }
 }

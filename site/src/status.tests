@@ -1,8 +1,13 @@
-import test_tabs { css }
-import ./playing { remark }
+import test_tabs { BrowserTab, css, open_tab }
+import ./playing { cell, pick, remark, row }
 import ./scenes { Scene, letter }
 
 with test_tabs
+
+const opening = "Drag along a farmer's row to open their gate. Match every gauge below, and let no reach spill. If you're unsure where to start, take a hint."
+
+const cleared =
+  "The sheet is cleared. Undo brings it back, until you reload or open another puzzle."
 
 test "the tally counts every spill and matched gauge, and the remark names the first spill" {
   set_time_limit(120s)
@@ -29,4 +34,86 @@ test "the tally counts every spill and matched gauge, and the remark names the f
   expect remark(tab).replace(" and ", ", ")
     == "Reach {letter(reach)} spills at {hour + 6}:00. "
       + "It holds {village.capacities[reach]}, but is sent {parts.join(", ")}."
+}
+
+fn draw_and_start_over() -> BrowserTab {
+  tab = open_tab("/")
+  pick(tab, "Idris", 8, 9)
+  tab.click("Start over")
+  tab
+}
+
+test "Start over says that Undo brings the sheet back, until a reload" {
+  tab = draw_and_start_over()
+  expect row(tab, 1) == "........" and remark(tab) == cleared
+  tab.click("Undo")
+  expect row(tab, 1) == "..22...."
+  expect remark(tab) == "Nothing spills so far. 2 farmers are still waiting for a turn."
+  tab.click("Start over")
+  tab.reload()
+  expect row(tab, 1) == "........" and remark(tab) == opening
+}
+
+test "Start over's remark goes for good at a stroke or a hint, even one that changes nothing" {
+  set_time_limit(120s)
+  tab = draw_and_start_over()
+  (hour, keys): (Int, List<Text>) =
+    each((8, ["enter"]), (6, ["enter"]), (8, ["x", "ctrl+z"]), (8, ["h"]))
+  for key in keys { tab.press_in(cell("Idris", hour), key) }
+  expect remark(tab) != cleared
+  tab.press("escape")
+  expect remark(tab) == opening
+}
+
+test "Start over's remark outlasts looking around, and another tab's work on another sheet" {
+  other = open_tab("/?canal=hamlet-1")
+  tab = draw_and_start_over()
+  tab.click("Shut")
+  tab.click(cell("Reach C", 9))
+  for key in ["escape", "ctrl+shift+z"] { tab.press(key) }
+  other.press_in(cell("Idris", 12), "x")
+  expect remark(tab) == cleared
+}
+
+test "Start over's remark takes the place of a hint" {
+  tab = open_tab("/")
+  for key in ["x", "h"] { tab.press_in(cell("Idris", 8), key) }
+  expect remark(tab).starts_with("Look at Amina.")
+  tab.click("Start over")
+  expect remark(tab) == cleared and tab.is_visible("Hint")
+}
+
+test "Start over's remark doesn't come back with its puzzle" {
+  tab = draw_and_start_over()
+  for label in ["Next puzzle", "Previous puzzle"] {
+    tab.click(label)
+    expect remark(tab) == opening
+  }
+}
+
+test "Start over's remark goes for good once another tab has changed the sheet" {
+  (tab, other) = (draw_and_start_over(), open_tab("/"))
+  pick(other, "Amina", 9, 13)
+  expect remark(tab).starts_with("Nothing spills so far.")
+
+  // The sheet is blank again and Undo works, but it would bring back the other tab's turn.
+  tab.click("Clear Amina's turn")
+  expect remark(tab) == opening and tab.is_enabled("Undo")
+}
+
+test "Start over promises nothing if another tab has already cleared the sheet, unheard" {
+  tab = open_tab("/")
+  pick(tab, "Idris", 8, 9)
+  tab.store(:local, "progress", "\{}", is_heard: false)
+  tab.click("Start over")
+  expect remark(tab) == opening and tab.is_disabled("Undo")
+}
+
+test "Start over's remark is gone on coming back to a tab that missed a change to its sheet" {
+  tab = draw_and_start_over()
+  tab.hide()
+  changed = `{"sheets":{"spring-1":{"turns":[{"gate":0,"start":3,"hours":5}]}}}`
+  tab.store(:local, "progress", changed, is_heard: false)
+  tab.show()
+  expect row(tab, 0) == "...22222" and remark(tab).starts_with("Nothing spills so far.")
 }
