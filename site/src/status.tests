@@ -1,5 +1,5 @@
 import test_tabs { BrowserTab, css, open_tab }
-import ./playing { cell, pick, remark, row }
+import ./playing { cell, pick, remark, row, solve }
 import ./scenes { Scene, letter }
 
 with test_tabs
@@ -116,4 +116,23 @@ test "Start over's remark is gone on coming back to a tab that missed a change t
   tab.store(:local, "progress", changed, is_heard: false)
   tab.show()
   expect row(tab, 0) == "...22222" and remark(tab).starts_with("Nothing spills so far.")
+}
+
+test "a puzzle with no gauge says so, as it opens and when it's solved" {
+  tab = open_tab("/?canal=spring-216")
+  expect tab.texts(css(".tally span")) == ["No gauges", "0 spills"]
+  expect remark(tab)
+    == "Drag along a farmer's row to open their gate. This canal has no gauges, so the narrow reaches are your only clues."
+  expect tab.texts(css(".legend")) == ["Point at any cell to trace its water."]
+  pick(tab, "Amina", 11, 13)
+  pick(tab, "Idris", 9, 13)
+  pick(tab, "Leila", 9, 11)
+  expect remark(tab) == "Every field has its share, and nothing spills. The schedule is rebuilt!"
+
+  tab.visit("/?canal=spring-1")
+  expect tab.texts(css(".tally span")) == ["1 of 3 gauges", "0 spills"] and remark(tab) == opening
+  expect tab.count(css(".legend .gauge")) == 3
+  solve(tab)
+  expect remark(tab)
+    == "Every field has its share, and every gauge agrees. The schedule is rebuilt!"
 }
