@@ -136,3 +136,20 @@ test "a puzzle with no gauge says so, as it opens and when it's solved" {
   expect remark(tab)
     == "Every field has its share, and every gauge agrees. The schedule is rebuilt!"
 }
+
+fn speaks_of_gauges(tab: BrowserTab) -> Bool {
+  words = tab.texts(css(".desk")).join("").lower_ascii().replace("no gauges", "")
+  words.contains("gauge") or words.contains("matched")
+}
+
+test "from the first hint to the last, the desk speaks of gauges just when the puzzle has one" {
+  set_time_limit(120s)
+  (name, has_gauge) = each(("spring-216", false), ("hamlet-2449", false), ("spring-21", true))
+  tab = open_tab("/?canal={name}")
+  expect (tab.count(css(".cell .gauge")) > 0) == has_gauge
+  loop {
+    expect speaks_of_gauges(tab) == has_gauge
+    if tab.is_visible("Next canal") { break }
+    tab.click(css(".next"))
+  }
+}
