@@ -33,7 +33,8 @@ only been tried in Chromium.
 Where the brief is silent, the page decides as follows. Flows and hours are whole numbers. The day
 doesn't wrap round: the sluice opens at 6:00 at the earliest, and every turn ends within the grid.
 A turn with the wrong amount is refused, but one that clashes can be drawn, so that you can see why
-it's wrong. Spilled water is still counted in the reaches below.
+it's wrong. Spilled water is still counted in the reaches below. In 66 Springs and 2 Hamlets, such as
+Spring 216, the narrow reaches settle everything, so there are no gauges, and the page says so.
 
 ## Limits
 

@@ -12,9 +12,11 @@ pub view Legend() {
       some(:gate(cell)) => <p>{upstream(cell)}</p>
       some(:reach(spot)) => <p>"{contents(spot)} {downstream(spot)}"</p>
       none => {
-        <span><b class="gauge">"3"</b>"a gauge reading"</span>
-        <span><b class="gauge met">"3"</b>"matched"</span>
-        <span><b class="gauge exceeded">"3"</b>"sent too much"</span>
+        if not game.puzzle.readings.is_empty() {
+          <span><b class="gauge">"3"</b>"a gauge reading"</span>
+          <span><b class="gauge met">"3"</b>"matched"</span>
+          <span><b class="gauge exceeded">"3"</b>"sent too much"</span>
+        }
         <span>"Point at any cell to trace its water."</span>
       }
     }

@@ -33,8 +33,9 @@ pub fn refused(refusal: Refusal, farmer: Farmer, hours: Int, day: Hours) -> Text
 // The most pressing thing that's wrong with a schedule, if anything is.
 pub fn progress(village: Village, readings: [Reading], schedule: Schedule) -> Remark {
   if village.is_solved_by(schedule, readings) {
+    check = if readings.is_empty() { "nothing spills" } else { "every gauge agrees" }
     return Remark {
-      text: "Every field has its share, and every gauge agrees. The schedule is rebuilt!",
+      text: "Every field has its share, and {check}. The schedule is rebuilt!",
       tone: :triumph,
     }
   }
@@ -45,11 +46,13 @@ pub fn progress(village: Village, readings: [Reading], schedule: Schedule) -> Re
 
   unset = schedule.count(turn => turn is none)
   if unset == schedule.size {
-    return Remark {
-      text: "Drag along a farmer's row to open their gate. "
-        + "Match every gauge below, and let no reach spill. "
-        + "If you're unsure where to start, take a hint.",
+    advice = if readings.is_empty() {
+      "This canal has no gauges, so the narrow reaches are your only clues."
+    } else {
+      "Match every gauge below, and let no reach spill. If you're unsure where to start, take a hint."
     }
+
+    return Remark { text: "Drag along a farmer's row to open their gate. {advice}" }
   }
 
   wrong = readings.first_where(reading => village.load(schedule, reading.spot) != reading.flow)

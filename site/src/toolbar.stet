@@ -49,7 +49,11 @@ pub view Toolbar() {
       </button>
     </div>
     <p class="tally">
-      <span>"{@gauges_met} of {game.puzzle.readings.size} gauges"</span>
+      if game.puzzle.readings.is_empty() {
+        <span>"No gauges"</span>
+      } else {
+        <span>"{@gauges_met} of {game.puzzle.readings.size} gauges"</span>
+      }
       <span class.danger={@spills > 0}>{@spills.with_noun("spill", "spills")}</span>
     </p>
   </div>
