@@ -1,5 +1,5 @@
 import json
-import test_tabs { BrowserTab, css, open_tab }
+import test_tabs { BrowserTab, css, open_blank_tab, open_tab }
 import ./playing { cell, pick, remark, row, solve }
 import ./rules/progress { SavedSheet, SavedTurn }
 
@@ -69,6 +69,40 @@ test "progress that can't be read is set aside, and isn't lost at the next save"
   tab.store(:local, "progress", damaged)
   tab.press_in(cell("Idris", 8), "x")
   expect tab.count(css(".mark")) == 1 and tab.stored(:local, "progress.unread") == damaged
+}
+
+fn open_with(progress: Str) -> BrowserTab {
+  tab = open_blank_tab()
+  tab.store(:local, "progress", progress)
+  tab.visit("/")
+  tab
+}
+
+fn title(tab: BrowserTab) -> Text { tab.texts(css(".numbers b")).join("") }
+
+test "one damaged sheet opens blank, and the other is kept" {
+  damaged = `{"last_opened":"spring-1","sheets":{`
+    + `"spring-1":{"turns":[{"gate":1,"start":2,"hours":2}],"was_solved":true},`
+    + `"spring-2":{"turns":[{"gate":0,"start":30,"hours":5}],"was_solved":true}}}`
+  tab = open_with(damaged)
+  expect title(tab) == "No. 1 ✓" and row(tab, 1) == "..22...."
+  expect tab.texts(css("[aria-label='Spring'] .badge")) == ["1"]
+  tab.click("Next puzzle")
+  expect title(tab) == "No. 2" and tab.is_disabled("Start over")
+  tab.press_in(cell("Idris", 12), "x")
+  tab.reload()
+  expect tab.count(css("#gate-1-6 .mark-shut")) == 1
+  tab.click("Previous puzzle")
+  expect title(tab) == "No. 1 ✓" and row(tab, 1) == "..22...."
+  expect tab.stored(:local, "progress.unread") == damaged
+}
+
+test "progress that's cut off starts afresh, and is set aside" {
+  damaged = `{"sheets":{"spring-1":`
+  tab = open_with(damaged)
+  expect title(tab) == "No. 1" and tab.is_disabled("Start over")
+  tab.press_in(cell("Idris", 8), "x")
+  expect tab.stored(:local, "progress.unread") == damaged
 }
 
 test "two tabs add to the same sheet, even in the middle of each other's turns" {
