@@ -105,6 +105,57 @@ test "progress that's cut off starts afresh, and is set aside" {
   expect tab.stored(:local, "progress.unread") == damaged
 }
 
+// The ways in which a sheet can be unreadable while the text around it is still JSON.
+table Damage     | text: Str {
+  late_hour      | `{"turns":[{"gate":0,"start":30,"hours":5}],"was_solved":true}`
+  negative_gate  | `{"turns":[{"gate":-1,"start":3,"hours":5}],"was_solved":true}`
+  vast_number    | `{"turns":[{"gate":0,"start":1e999,"hours":5}],"was_solved":true}`
+  missing_field  | `{"turns":[{"gate":0,"start":3,"hours":5},{"gate":1}],"was_solved":true}`
+  unknown_mark   | `{"marks":[{"cell":{"gate":0,"hour":6},"mark":"ajar"}],"was_solved":true}`
+  quoted_tick    | `{"marks":[{"cell":{"gate":0,"hour":6},"mark":"shut"}],"was_solved":"yes"}`
+  repeated_field | `{"turns":[],"turns":[],"was_solved":true}`
+  nothing        | `null`
+  number         | `7`
+}
+
+// Spring 1 has its one mark at 11:00, Spring 2 at 12:00 and Spring 3 at 13:00.
+fn sound_sheet(number: Int) -> Text {
+  json.fill(`{"marks":[{"cell":{"gate":0,"hour":?},"mark":"shut"}],"was_solved":true}`, number + 4)
+}
+
+// Opens each of the first three Springs, starting from the second.
+fn expect_kept(tab: BrowserTab, is_kept: [Bool]) {
+  expect tab.address() == "/?canal=spring-2"
+  tab.click("Previous puzzle")
+  for at, kept in is_kept {
+    expect title(tab) == "No. {at + 1}" + if kept { " ✓" } else { "" }
+    expect tab.count(css("#gate-0-{at + 5} .mark-shut")) == if kept { 1 } else { 0 }
+    expect tab.count(css(".farmer-0 .mark, .flowing")) == if kept { 1 } else { 0 }
+    tab.click("Next puzzle")
+  }
+}
+
+test "whichever sheets are damaged, and however, just those are lost and the text is set aside" (
+  damage: [Damage?; 3],
+  draws_first: Bool,
+) {
+  set_time_limit(120s)
+  sheets = List.filled_by(
+    3,
+    at => "\"spring-{at + 1}\":{if damage[at] is some(kind) { Text(kind.text) } else { sound_sheet(at + 1) }}",
+  )
+  text = `{"last_opened":"spring-2","sheets":{` + sheets.join(",") + "}}"
+  tab = open_with(text)
+  if draws_first {
+    tab.press_in(cell("Idris", 13), "o")
+    tab.visit("/")
+  }
+
+  is_kept = damage.map(kind => kind is none)
+  expect_kept(tab, is_kept)
+  expect tab.stored(:local, "progress.unread") == if is_kept.has(false) { some(text) } else { none }
+}
+
 test "two tabs add to the same sheet, even in the middle of each other's turns" {
   (one, other) = (open_tab("/"), open_tab("/"))
   one.click(cell("Idris", 8))
