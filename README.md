@@ -20,6 +20,9 @@ only been tried in Chromium.
 - There are four sizes, from three gates to eight, each with puzzles numbered up to 9,999. The
   address names the puzzle, and your work is kept in the browser.
 - Tabs share that work. Undo is forgotten when another tab changes the same sheet.
+- A saved sheet that can't be read opens blank and unsolved, and the rest are kept. If the saved text
+  as a whole can't be read, as when it's cut off, the page starts afresh. Either way, the next save
+  first copies that text to "progress.unread".
 - Start over doesn't ask first. The remark then says that Undo brings the sheet back, until the next
   stroke or hint, and only while that's true.
 

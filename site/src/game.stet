@@ -1,4 +1,5 @@
 // The puzzle that's open, and the player's sheet for it.
+import json
 import router
 import storage
 import tab
@@ -8,6 +9,7 @@ import ./rules/puzzles { Id, Puzzle }
 import ./rules/sheets { Sheet }
 
 const first_puzzle = Id { level: :spring, number: 1 }
+const storage_key = "progress"
 
 pub var history = undo.History<Sheet>.new()
 
@@ -19,7 +21,12 @@ var was_just_cleared = false
 
 pub live offers_undo = @was_just_cleared and @history.can_undo()
 
-live slot = storage.slot("progress", Progress {}, on.outside_change: forget_stale_history())
+live slot = storage.slot(
+  storage_key,
+  Progress {},
+  from_text: progress.salvage,
+  on.outside_change: forget_stale_history(),
+)
 
 pub live saved = @slot.value
 
@@ -53,7 +60,7 @@ fn forget_stale_history() {
 pub fn open(chosen: Id) {
   @id = chosen
   @history.clear()
-  @slot.change(it => it.last_opened = chosen.text())
+  store(it => it.last_opened = chosen.text())
 }
 
 // Every edit starts from the newest sheet, since a tab that was frozen isn't told of others' saves.
@@ -89,5 +96,15 @@ fn save(changed: Sheet) {
   (current, solves) = (@id, @village.is_solved_by(changed.schedule, @puzzle.readings))
   @last_written = changed
   stop_offering_undo()
-  @slot.change(it => it.keep(current, changed, solves))
+  store(it => it.keep(current, changed, solves))
+}
+
+// Every save goes through here, since it writes over any sheet that couldn't be read. The slot only
+// sets aside text of which nothing could be.
+fn store(make_change: pure fn(edit Progress)) {
+  if Storage.get(:local, storage_key) is some(text) and json.try_decode<Progress>(text) is none {
+    _ = Storage.set(:local, "{storage_key}.unread", text)
+  }
+
+  @slot.change(make_change)
 }

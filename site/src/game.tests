@@ -1,6 +1,7 @@
 import json
 import test_tabs { BrowserTab, css, open_blank_tab, open_tab }
 import ./playing { cell, pick, remark, row, solve }
+import ./rules/damage { Damage, sound_sheet, three_springs }
 import ./rules/progress { SavedSheet, SavedTurn }
 
 with test_tabs
@@ -15,6 +16,7 @@ test "each puzzle keeps its own sheet, and a new visit returns to the last one" 
   expect again.texts(css(".numbers b")) == ["No. 2"]
   again.click("Previous puzzle")
   expect row(again, 1) == "..22...." and again.is_disabled("Previous puzzle")
+  expect again.stored(:local, "progress.unread") is none
 }
 
 test "a link opens its puzzle, and a broken one opens the first" {
@@ -105,24 +107,6 @@ test "progress that's cut off starts afresh, and is set aside" {
   expect tab.stored(:local, "progress.unread") == damaged
 }
 
-// The ways in which a sheet can be unreadable while the text around it is still JSON.
-table Damage     | text: Str {
-  late_hour      | `{"turns":[{"gate":0,"start":30,"hours":5}],"was_solved":true}`
-  negative_gate  | `{"turns":[{"gate":-1,"start":3,"hours":5}],"was_solved":true}`
-  vast_number    | `{"turns":[{"gate":0,"start":1e999,"hours":5}],"was_solved":true}`
-  missing_field  | `{"turns":[{"gate":0,"start":3,"hours":5},{"gate":1}],"was_solved":true}`
-  unknown_mark   | `{"marks":[{"cell":{"gate":0,"hour":6},"mark":"ajar"}],"was_solved":true}`
-  quoted_tick    | `{"marks":[{"cell":{"gate":0,"hour":6},"mark":"shut"}],"was_solved":"yes"}`
-  repeated_field | `{"turns":[],"turns":[],"was_solved":true}`
-  nothing        | `null`
-  number         | `7`
-}
-
-// Spring 1 has its one mark at 11:00, Spring 2 at 12:00 and Spring 3 at 13:00.
-fn sound_sheet(number: Int) -> Text {
-  json.fill(`{"marks":[{"cell":{"gate":0,"hour":?},"mark":"shut"}],"was_solved":true}`, number + 4)
-}
-
 // Opens each of the first three Springs, starting from the second.
 fn expect_kept(tab: BrowserTab, is_kept: [Bool]) {
   expect tab.address() == "/?canal=spring-2"
@@ -135,25 +119,32 @@ fn expect_kept(tab: BrowserTab, is_kept: [Bool]) {
   }
 }
 
-test "whichever sheets are damaged, and however, just those are lost and the text is set aside" (
-  damage: [Damage?; 3],
-  draws_first: Bool,
-) {
+test "however a sheet is damaged, just that one is lost, and the text is set aside" {
   set_time_limit(120s)
-  sheets = List.filled_by(
-    3,
-    at => "\"spring-{at + 1}\":{if damage[at] is some(kind) { Text(kind.text) } else { sound_sheet(at + 1) }}",
-  )
-  text = `{"last_opened":"spring-2","sheets":{` + sheets.join(",") + "}}"
+  kind = each(Damage.all)
+
+  // The kinds take turns at each sheet, and at being followed by an edit or a change of puzzle.
+  (which, draws_first) = (Int(kind) % 3, Int(kind) % 2 == 0)
+  faults: List<Damage?> = List.filled_by(3, at => if at == which { some(kind) } else { none })
+  text = three_springs(faults)
   tab = open_with(text)
   if draws_first {
     tab.press_in(cell("Idris", 13), "o")
     tab.visit("/")
   }
 
-  is_kept = damage.map(kind => kind is none)
-  expect_kept(tab, is_kept)
-  expect tab.stored(:local, "progress.unread") == if is_kept.has(false) { some(text) } else { none }
+  expect_kept(tab, faults.map(it => it is none))
+  expect tab.stored(:local, "progress.unread") == text
+}
+
+test "a damaged sheet is set aside even if this tab hadn't heard of it, and stays there" {
+  tab = open_tab("/")
+  damaged = `{"sheets":{"spring-2":` + sound_sheet(2) + `,"spring-3":7}}`
+  tab.store(:local, "progress", damaged, is_heard: false)
+  tab.click("Next puzzle")
+  tab.press_in(cell("Idris", 13), "x")
+  expect title(tab) == "No. 2 ✓" and tab.count(css(".mark")) == 2
+  expect tab.stored(:local, "progress.unread") == damaged
 }
 
 test "two tabs add to the same sheet, even in the middle of each other's turns" {

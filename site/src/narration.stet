@@ -7,7 +7,8 @@ pub type Tone = plain | advice | trouble | triumph
 
 pub data Remark { text: Text, tone: Tone = :plain }
 
-pub const cleared = "The sheet is cleared. Undo brings it back, until you reload or open another puzzle."
+pub const cleared =
+  "The sheet is cleared. Undo brings it back, until you reload or open another puzzle."
 
 pub fn half_picked(farmer: Farmer, hour: Int) -> Text {
   "One end of {farmer.name}'s turn is the hour from {time(hour)}. Now pick the other end."

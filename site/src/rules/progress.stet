@@ -17,9 +17,35 @@ pub data SavedSheet {
 // Each sheet is kept under its puzzle's `Id.text`.
 pub data Progress { last_opened: Text = "", sheets: Map<Text, SavedSheet> = Map() }
 
+SavedSheet is Json
 Progress is Json
 
+// Reads saved text, and leaves out just the sheets that are damaged. It gives none if the sheets
+// can't be told apart, as when the text is cut off.
+pub fn salvage(text: Str) -> Progress? {
+  claim if json.try_decode<Progress>(text) is some(intact) { result == intact }
+
+  if json.try_decode<Progress>(text) is some(intact) { return intact }
+
+  // A repeated name or a deep nest is one sheet's damage, so it mustn't stop the parser.
+  lenient = json.Options { allow_duplicates: true, keep_deeper_raw: true }
+  whole = json.parse_with(text, lenient) catch _ { return none }
+  entries = whole.at("sheets").entries() catch _ { return none }
+  var progress = Progress { last_opened: whole.at("last_opened").as_text() else "" }
+  for entry in entries {
+    sheet = entry.value.decode<SavedSheet>() catch _ { continue }
+    if not progress.sheets.has(entry.name) { progress.sheets[entry.name] = sheet }
+  }
+
+  progress
+}
+
 pub fn Progress.keep(edit self, id: Id, sheet: Sheet, is_solved: Bool) {
+  claim @has_solved(id) == (is_solved or old @has_solved(id))
+  claim every name: Text {
+    name == id.text() or @sheets.get(name) == (old @sheets).get(name)
+  }
+
   @last_opened = id.text()
   edit saved = @sheets.get_or_insert(id.text(), SavedSheet {})
   saved.turns.clear()

@@ -1,3 +1,4 @@
+import ./damage { Damage, three_springs }
 import ./samples { fork }
 
 type Gate = Size where it < 2
@@ -42,7 +43,7 @@ test "each puzzle's sheet comes back as it was left, and a solved one stays solv
 test "what the first version of the page saved can still be read" {
   text = `{"last_opened":"spring-1","sheets":{"spring-1":{"turns":[{"gate":1,"start":5,"hours":2}],`
     + `"marks":[{"cell":{"gate":0,"hour":3},"mark":"open"}],"was_solved":true}}}`
-  progress = json.decode<Progress>(text)
+  progress = salvage(text) else panic("it can be read")
   sheet = progress.sheet_for(ids[0], fork)
   expect sheet.schedule == [none, samples.turn(5, 2, 2)] and progress.has_solved(ids[0])
   expect sheet.marks.get(Cell { gate: 0, hour: 3 }) == Mark.open
@@ -58,3 +59,28 @@ test "the next puzzle skips those that are solved, and after the last comes the 
   expect progress.next_unsolved(:spring, from: 2).number == 2
   expect progress.next_unsolved(:hamlet, from: 9999) == Id { level: :hamlet, number: 1 }
 }
+
+test "whichever sheets are damaged, and however, just those are lost" (faults: [Damage?; 3]) {
+  var expected = json.decode<Progress>(three_springs([none, none, none]))
+  for at, fault in faults {
+    if fault is not none { _ = expected.sheets.swap_remove("spring-{at + 1}") }
+  }
+
+  expect salvage(three_springs(faults)) == expected
+}
+
+test "damage to a sheet's name, its depth or the last puzzle opened costs no other sheet" {
+  sound = `"spring-1":{"was_solved":true}`
+  deep = "[".repeat(500) + "]".repeat(500)
+  text = each(
+    `{"sheets":{` + sound + `,"spring-1":{}}}`,
+    `{"sheets":{"spring-1":7,` + sound + "}}",
+    `{"sheets":{"spring-2":{"turns":` + deep + "}," + sound + "}}",
+    `{"last_opened":5,"sheets":{` + sound + "}}",
+  )
+
+  progress = salvage(text) else panic("the sheets can be told apart")
+  expect progress.sheets.keys() == ["spring-1"] and progress.has_solved(ids[0])
+}
+
+expect salvage(each("", "[]", `{"sheets":7}`, `{"sheets":{"spring-1":`)) is none
