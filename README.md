@@ -9,7 +9,7 @@ only been tried in Chromium.
 
     stet run --watch                  # serves the page, and needs Node 22.15 or later
     stet prove --thorough
-    stet test --thorough --scripts
+    stet test --thorough --scripts    # needs Chromium and Python 3
 
 ## Playing
 
@@ -103,7 +103,9 @@ These are tested only on samples.
 - Tracing, the marks that a hint shows, saving, Undo, the clock, the pointer and the keys. That
   includes two tabs at once, and one that missed the other's save.
 
-Nothing checks colors or the scenery.
+site/test/looks.py opens the built page in Chromium, and reads back the pixels of one sheet, at 1280
+and 390 wide, in light and dark. It checks that a spill is red and readable in the grid and on the
+map. Nothing checks other colors, or the scenery.
 
 ## The code
 

@@ -1,0 +1,96 @@
+#!/usr/bin/env python3
+"""Checks what the built page paints, since a page test sees classes and boxes but no colors."""
+import sys
+
+sys.dont_write_bytecode = True
+from support import chromium
+
+# Amina at 12:00, Omar from 13:00 to 14:00 and Zahra from 10:00 to 11:00. Reach A spills at 10:00,
+# where there's a gauge, and B at 11:00, where there isn't.
+TWO_SPILLS = {
+    "last_opened": "village-3",
+    "sheets": {"village-3": {"turns": [
+        {"gate": 0, "start": 6, "hours": 1},
+        {"gate": 3, "start": 7, "hours": 2},
+        {"gate": 4, "start": 4, "hours": 2},
+    ]}},
+}
+
+
+def cell(reach, hour):
+    return f"[aria-label='Reach {reach} at {hour}:00']"
+
+
+def is_red(r, g, b):
+    return r > 160 and g < 75 and b < 75
+
+
+def share(page, selector, has_color):
+    pixels = page.pixels(selector)
+    return sum(has_color(*pixel) for pixel in pixels) / len(pixels)
+
+
+def contrast(one, other):
+    """WCAG's ratio, which goes by lightness alone."""
+    def lightness(color):
+        r, g, b = (c / 3294 if c <= 10 else ((c / 255 + 0.055) / 1.055) ** 2.4 for c in color)
+        return 0.2126 * r + 0.7152 * g + 0.0722 * b + 0.05
+    darker, lighter = sorted([lightness(one), lightness(other)])
+    return lighter / darker
+
+
+def expect_readable(page, selector, text):
+    """Every stroke of the text stands out from what's behind it, and none is covered."""
+    assert page.on(selector, "it.textContent") == text, f"{selector} should say {text}"
+    shown = page.pixels(selector)
+    page.on(selector, "it.style = 'color: #f0f; fill: #f0f; z-index: 9'")
+    strokes = [at for at, pixel in enumerate(page.pixels(selector)) if pixel == (255, 0, 255)]
+    page.on(selector, "it.style = 'color: transparent; fill: transparent'")
+    behind = page.pixels(selector)
+    page.on(selector, "it.style = ''")
+    assert strokes, f"{selector} isn't drawn"
+    least = min(contrast(shown[at], behind[at]) for at in strokes)
+    assert least >= 4.5, f"part of {selector} has a contrast of only {least:.1f}"
+
+
+def a_spill_shows_in_the_grid(page):
+    assert share(page, cell("B", 11), is_red) > 0.6, "a spill's cell should be red"
+    expect_readable(page, f"{cell('B', 11)} .load", "12")
+    assert share(page, cell("F", 12), is_red) == 0, "a cell that doesn't spill should have no red"
+    expect_readable(page, f"{cell('F', 12)} .load", "3")
+
+
+def middle_of_bank(page, reach):
+    """The map's color at each edge of a reach's bank, halfway along it."""
+    return [page.color_at(x, y) for x, y in page.on(".map svg", f"""{{
+        it.scrollIntoView({{block: "center", behavior: "instant"}})
+        const bank = it.querySelectorAll(".bank")[{"AB".index(reach)}]
+        const [from, to] = [0, 1].map(step => bank.getPointAtLength(bank.getTotalLength() / 2 + step))
+        const out = bank.getAttribute("stroke-width") / 2 - 1.5
+        return [out, -out]
+            .map(by => new DOMPoint(from.x + (to.y - from.y) * by, from.y - (to.x - from.x) * by))
+            .map(point => point.matrixTransform(bank.getScreenCTM()))
+            .map(point => [point.x + scrollX, point.y + scrollY])
+    }}""")]
+
+
+def a_spill_shows_on_the_map(page):
+    for hour, spilling, signs in [(10, "A", ["A 15/8", "B 0/8"]), (11, "B", ["A 3/8", "B 12/8"])]:
+        page.on(cell("H", hour), "it.click()")
+        page.settle()
+        for at, (reach, text) in enumerate(zip("AB", signs)):
+            sign, spills = f":nth-child({at + 1} of .sign)", reach == spilling
+            red = share(page, sign, is_red)
+            assert red > 0.5 if spills else red == 0, f"{reach}'s sign at {hour}:00 is {red:.0%} red"
+            expect_readable(page, f"{sign} text", text)
+            bank = middle_of_bank(page, reach)
+            assert all(is_red(*edge) == spills for edge in bank), f"{reach}'s bank at {hour}:00 is {bank}"
+
+
+with chromium.page() as page:
+    for width in [1280, 390]:
+        for scheme in ["light", "dark"]:
+            page.open(TWO_SPILLS, width, scheme)
+            for check in [a_spill_shows_in_the_grid, a_spill_shows_on_the_map]:
+                print(f"{width} wide, {scheme}: {check.__name__}", flush=True)
+                check(page)
