@@ -60,6 +60,19 @@ def a_spill_shows_in_the_grid(page):
     expect_readable(page, f"{cell('F', 12)} .load", "3")
 
 
+def is_flagged(page, selector):
+    return page.on(selector, "getComputedStyle(it, '::after').content") == '"!"'
+
+
+def a_gauge_hides_no_spill(page):
+    for place, reading, sent, spills in [(cell("A", 10), "2", "15", True), (cell("C", 12), "2", "3", False)]:
+        expect_readable(page, f"{place} .sent", sent)
+        expect_readable(page, f"{place} .gauge", reading)
+        red = share(page, place, is_red)
+        assert red > 0.5 if spills else red < 0.2, f"{place} is {red:.0%} red"
+        assert is_flagged(page, f"{place} .sent") == spills, f"just a spill should have a !, unlike {place}"
+
+
 def middle_of_bank(page, reach):
     """The map's color at each edge of a reach's bank, halfway along it."""
     return [page.color_at(x, y) for x, y in page.on(".map svg", f"""{{
@@ -91,6 +104,6 @@ with chromium.page() as page:
     for width in [1280, 390]:
         for scheme in ["light", "dark"]:
             page.open(TWO_SPILLS, width, scheme)
-            for check in [a_spill_shows_in_the_grid, a_spill_shows_on_the_map]:
+            for check in [a_spill_shows_in_the_grid, a_gauge_hides_no_spill, a_spill_shows_on_the_map]:
                 print(f"{width} wide, {scheme}: {check.__name__}", flush=True)
                 check(page)

@@ -1,4 +1,4 @@
-import test_tabs { BrowserTab, css, open_tab }
+import test_tabs { BoundingBox, BrowserTab, css, open_tab }
 import ../checks/waterworks
 import ../playing { cell, dotted, pick, remark }
 import ../scenes { Scene, letter }
@@ -105,5 +105,38 @@ test "every reach's cell shows whose water is in it, how much, and whether it sp
           == waterworks.hours_from_sluice(land, gate) - to_go
       }
     }
+  }
+}
+
+// Layout is in fractions of a pixel, so an edge may be out by a hair.
+fn trimmed(box: BoundingBox) -> BoundingBox {
+  BoundingBox { x: box.x + 0.1, y: box.y + 0.1, width: box.width - 0.2, height: box.height - 0.2 }
+}
+
+// Each figure is large enough to read, lies wholly in its own cell, and covers no other.
+fn expect_clear_figures(tab: BrowserTab, id: Str) {
+  room = tab.bounding_box(css(id))
+  figures = tab.bounding_boxes(css("{id} .gauge, {id} .sent, {id} .load")).map(trimmed)
+  for at, figure in figures {
+    expect not figures[..at].any(other => other.overlaps(figure))
+    expect room.x <= figure.x and figure.x + figure.width <= room.x + room.width
+    expect room.y <= figure.y and figure.y + figure.height <= room.y + room.height
+    expect figure.height > 10.0
+  }
+}
+
+test "a gauge doesn't hide what's sent past it" {
+  set_time_limit(120s)
+  tab = open_tab("/?canal=village-3")
+  pick(tab, "Amina", 12, 12)
+  pick(tab, "Omar", 13, 14)
+  pick(tab, "Zahra", 10, 11)
+  expect tab.texts(css(".tally span")) == ["1 of 9 gauges", "2 spills"]
+  for width in [1280, 390] {
+    tab.resize(width, 800)
+    expect tab.texts(css("#reach-0-4.clash .gauge, #reach-0-4.clash .sent")) == ["2", "15"]
+    expect tab.texts(css("#reach-1-5.clash")) == ["12"] and tab.count(css(".clash")) == 2
+    expect tab.texts(css("#reach-2-6 .gauge, #reach-2-6 .sent")) == ["2", "3"]
+    for id in ["#reach-0-4", "#reach-1-5", "#reach-2-6"] { expect_clear_figures(tab, id) }
   }
 }
