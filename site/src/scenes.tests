@@ -7,7 +7,8 @@ import ./rules/turns { Turn }
 import ./rules/villages { Schedule }
 
 // In a rush, everyone's water leaves at dawn, which makes the most spills and the largest convoys.
-pub type Plan = answer | rush | guesses(seed: Int)
+// In a flood, every whole share leaves in one hour, which makes the largest figures.
+pub type Plan = answer | rush | flood(hour: Int) | guesses(seed: Int)
 
 pub const samples: List<(Text, Plan)> = [
   ("spring-2", :guesses(1)),
@@ -16,6 +17,14 @@ pub const samples: List<(Text, Plan)> = [
   ("village-2", :guesses(3)),
   ("valley-3", :rush),
   ("valley-4", :answer),
+]
+
+// Each goes past a gauge on reach A. No puzzle has more water than Valley 1893, with 89.
+pub const floods: List<(Text, Plan)> = [
+  ("spring-2694", :flood(1)),
+  ("hamlet-1295", :flood(6)),
+  ("village-7742", :flood(5)),
+  ("valley-1893", :flood(7)),
 ]
 
 pub data Scene { id: Id, puzzle: Puzzle, schedule: Schedule }
@@ -34,6 +43,10 @@ fn planned(plan: Plan, puzzle: Puzzle, gate: Size) -> Turn? {
   match plan {
     :answer => puzzle.answer[gate]
     :rush => turns[1]
+    :flood(hour) => {
+      arrival = hour + waterworks.hours_from_sluice(puzzle.land, gate)
+      turns.first_where(turn => turn.start == arrival and turn.hours == 1)
+    }
     :guesses(seed) => {
       var rng = random.stream(seed, gate)
       if gate == seed { none } else { turns[rng.below(turns.size)] }

@@ -140,3 +140,19 @@ test "a gauge doesn't hide what's sent past it" {
     for id in ["#reach-0-4", "#reach-1-5", "#reach-2-6"] { expect_clear_figures(tab, id) }
   }
 }
+
+test "in every size of puzzle and window, each reading and amount is clear of the rest" {
+  set_time_limit(120s)
+  scene = Scene(each(scenes.floods + scenes.samples[3..5]))
+  (village, tab) = (scene.puzzle.village, scene.open())
+  expect tab.count(css(".clash .gauge")) > 0
+  for (width, height) in [(1920, 1080), (1280, 800), (1100, 800), (390, 800), (360, 740)] {
+    tab.resize(width, height)
+    for reach in 0..village.capacities.size {
+      for hour in 0..village.day {
+        if scene.load(reach, hour) == 0 and scene.gauge(reach, hour) is none { continue }
+        expect_clear_figures(tab, "#reach-{reach}-{hour}")
+      }
+    }
+  }
+}
