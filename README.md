@@ -31,7 +31,8 @@ only been tried in Chromium.
 1. Each gate opens once, for an unbroken stretch at a steady flow, and flow × hours is its share.
 2. Water takes an hour to pass each reach, and no reach may carry more than it holds.
 3. Readings are taken until deduction, with no guessing, leaves one schedule.
-4. A clash is shown at the reach and hour where it happens.
+4. A clash is shown at the reach and hour where it happens. Its cell is red, and the amount sent has
+   a "!". Under a gauge, that amount stands below the reading, and neither covers the other.
 
 Where the brief is silent, the page decides as follows. Flows and hours are whole numbers. The day
 doesn't wrap round: the sluice opens at 6:00 at the earliest, and every turn ends within the grid.

@@ -25,16 +25,17 @@ body { background: var(--paper) }
 .farmer-6 { --farmer: #55627a }
 .farmer-7 { --farmer: #7d5236 }
 
+/* Its rings are drawn inside its box, so that they cover nothing beside it. */
 .gauge {
   position: relative;
   display: grid;
-  place-items: center;
-  width: 1.4rem;
+  place-content: center;
+  width: 1.6rem;
   max-width: 100%;
   aspect-ratio: 1;
-  border-radius: 50%;
+  border-radius: 1rem;
   background: var(--brass);
-  box-shadow: 0 0 0 1.5px #8a6410;
+  box-shadow: inset 0 0 0 1.5px #8a6410;
   color: #35260a;
   font-size: 0.85rem;
   font-weight: 700;
@@ -42,5 +43,5 @@ body { background: var(--paper) }
 }
 
 /* The three states differ in shape as well as in color. */
-.gauge.met { border-radius: 5px; background: var(--met); box-shadow: 0 0 0 1.5px white; color: white }
-.gauge.exceeded { box-shadow: 0 0 0 1.5px white, 0 0 0 3.5px var(--spill) }
+.gauge.met { border-radius: 5px; background: var(--met); box-shadow: inset 0 0 0 1.5px white; color: white }
+.gauge.exceeded { box-shadow: inset 0 0 0 2px var(--spill), inset 0 0 0 3px white }

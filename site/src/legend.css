@@ -2,7 +2,7 @@
   display: flex;
   flex-wrap: wrap;
   align-items: center;
-  gap: 0.25rem 1.25rem;
+  gap: 0.25rem 0.9rem;
   min-height: 2.6rem;
   margin-top: 0.4rem;
   color: var(--muted-foreground);

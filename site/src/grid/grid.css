@@ -8,7 +8,7 @@
   -webkit-user-select: none;
 }
 
-.crowded { --gate-height: 2.05rem; --reach-height: 1.75rem }
+.crowded { --gate-height: 2.05rem; --reach-height: 2rem }
 
 .hours-grid :global(.line) {
   display: grid;
@@ -41,6 +41,6 @@ small { color: inherit; font-size: 0.7rem; font-weight: 400 }
 }
 
 @container (max-width: 34rem) {
-  .hours-grid { --head-width: 4.3rem; --tail-width: 1.4rem; --gate-height: 2.4rem; --reach-height: 1.75rem; font-size: 0.8rem }
+  .hours-grid { --head-width: 4.3rem; --tail-width: 1.4rem; --gate-height: 2.4rem; --reach-height: 2.3rem; font-size: 0.8rem }
   .hour small, .tail, .corner small { display: none }
 }

@@ -5,15 +5,17 @@
 .width { flex: 1; border-block: 1.5px solid #a48c64; box-sizing: content-box; background: var(--water) }
 .capacity { min-width: 1.7rem; font-weight: 600; text-align: center }
 
-.cell { display: grid; grid-template-columns: 100%; place-items: center; cursor: pointer }
+/* What's sent stands below the gauge, which flattens to make room for it. */
+.cell { display: flex; flex-direction: column; align-items: center; justify-content: center; padding-block: 1px; cursor: pointer }
+.gauge { min-height: 0 }
 .layers { position: absolute; inset: 0; display: flex; flex-direction: column-reverse; opacity: 0.4 }
 .layers div { background: var(--farmer) }
 .load { position: relative; font-size: 0.85rem }
-.sent { position: absolute; right: 1px; bottom: 1px; color: inherit; font-size: 0.65rem; font-weight: 700; line-height: 1 }
+.sent { position: relative; color: inherit; font-size: 0.75rem; font-weight: 700; line-height: 0.7rem }
 
 .clash { background: var(--spill); color: white; font-weight: 700 }
 .clash .layers { display: none }
-.clash .load::after { content: "!" }
+.clash .load::after, .clash .sent::after { content: "!" }
 
 .served { display: flex; flex-wrap: wrap; align-content: center; gap: 2px; max-width: 4rem; padding-left: 0.75rem }
 .served i { width: 10px; height: 10px; border-radius: 50%; background: var(--farmer) }
@@ -21,7 +23,8 @@
 @container (max-width: 34rem) {
   .which { padding-right: 0.2rem }
   .capacity { min-width: 1.25rem }
-  .sent { right: 0; bottom: -2px; border-radius: 3px; background: var(--sheet); color: var(--foreground) }
+  .gauge:has(+ .sent) { width: 1.15rem; font-size: 0.75rem }
+  :global(.crowded) .clash :is(.load, .sent) { font-size: 0.7rem; letter-spacing: -0.04em }
   .served { gap: 1px; padding-left: 4px }
   .served i { width: 5px; height: 5px }
 }

@@ -143,9 +143,10 @@ test "a gauge doesn't hide what's sent past it" {
 
 test "in every size of puzzle and window, each reading and amount is clear of the rest" {
   set_time_limit(120s)
-  scene = Scene(each(scenes.floods + scenes.samples[3..5]))
+  sample = each(scenes.floods + scenes.samples[3..5])
+  scene = Scene(sample)
   (village, tab) = (scene.puzzle.village, scene.open())
-  expect tab.count(css(".clash .gauge")) > 0
+  if sample.1 is :flood(_) { expect tab.count(css(".clash .gauge")) > 0 }
   for (width, height) in [(1920, 1080), (1280, 800), (1100, 800), (390, 800), (360, 740)] {
     tab.resize(width, height)
     for reach in 0..village.capacities.size {
