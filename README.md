@@ -106,7 +106,8 @@ These are tested only on samples.
 
 site/test/looks.py opens the built page in Chromium, and reads back the pixels of one sheet, at 1280
 and 390 wide, in light and dark. It checks that a spill is red and readable in the grid and on the
-map. Nothing checks other colors, or the scenery.
+map, with or without a gauge, and that a gauge's three states look as the key shows them. Nothing
+checks other colors, or the scenery.
 
 ## The code
 

@@ -25,6 +25,14 @@ def is_red(r, g, b):
     return r > 160 and g < 75 and b < 75
 
 
+def is_green(r, g, b):
+    return r < 70 and 100 < g < 150 and b < 90
+
+
+def is_brass(r, g, b):
+    return r > 220 and 170 < g < 220 and b < 110
+
+
 def share(page, selector, has_color):
     pixels = page.pixels(selector)
     return sum(has_color(*pixel) for pixel in pixels) / len(pixels)
@@ -73,6 +81,36 @@ def a_gauge_hides_no_spill(page):
         assert is_flagged(page, f"{place} .sent") == spills, f"just a spill should have a !, unlike {place}"
 
 
+def colors_of(page, selector):
+    colors = {"brass": is_brass, "green": is_green, "red": is_red}
+    return [name for name, has_color in colors.items() if share(page, selector, has_color) > 0.1]
+
+
+def a_gauge_shows_whether_it_is_matched(page):
+    for place, reading, meaning, colors in [
+        (cell("A", 11), "7", "a gauge reading", ["brass"]),
+        (cell("B", 7), "3", "matched", ["green"]),
+        (cell("C", 12), "2", "sent too much", ["brass", "red"]),
+    ]:
+        entries = page.on(".legend", "[...it.children].map(entry => entry.lastChild.textContent)")
+        key = f".legend > :nth-child({entries.index(meaning) + 1}) .gauge"
+        for gauge, text in [(f"{place} .gauge", reading), (key, "3")]:
+            assert colors_of(page, gauge) == colors, f"{gauge} should be {colors}"
+            expect_readable(page, gauge, text)
+
+
+def show_hour(page, hour):
+    page.on(cell("H", hour), "it.click()")
+    page.settle()
+
+
+def a_dial_shows_whether_it_is_matched(page):
+    for hour, reading, colors in [(7, "3", ["green"]), (10, "2", ["brass"])]:
+        show_hour(page, hour)
+        assert colors_of(page, ".dial") == colors, f"the dial at {hour}:00 should be {colors}"
+        expect_readable(page, ".dial text", reading)
+
+
 def middle_of_bank(page, reach):
     """The map's color at each edge of a reach's bank, halfway along it."""
     return [page.color_at(x, y) for x, y in page.on(".map svg", f"""{{
@@ -89,8 +127,7 @@ def middle_of_bank(page, reach):
 
 def a_spill_shows_on_the_map(page):
     for hour, spilling, signs in [(10, "A", ["A 15/8", "B 0/8"]), (11, "B", ["A 3/8", "B 12/8"])]:
-        page.on(cell("H", hour), "it.click()")
-        page.settle()
+        show_hour(page, hour)
         for at, (reach, text) in enumerate(zip("AB", signs)):
             sign, spills = f":nth-child({at + 1} of .sign)", reach == spilling
             red = share(page, sign, is_red)
@@ -104,6 +141,12 @@ with chromium.page() as page:
     for width in [1280, 390]:
         for scheme in ["light", "dark"]:
             page.open(TWO_SPILLS, width, scheme)
-            for check in [a_spill_shows_in_the_grid, a_gauge_hides_no_spill, a_spill_shows_on_the_map]:
+            for check in [
+                a_spill_shows_in_the_grid,
+                a_gauge_hides_no_spill,
+                a_gauge_shows_whether_it_is_matched,
+                a_dial_shows_whether_it_is_matched,
+                a_spill_shows_on_the_map,
+            ]:
                 print(f"{width} wide, {scheme}: {check.__name__}", flush=True)
                 check(page)
