@@ -19,6 +19,8 @@ only been tried in Chromium.
 - Hint points out a mistake, or else talks you through the deduction of one more turn.
 - There are four sizes, from three gates to eight, each with puzzles numbered up to 9,999. The
   address names the puzzle, and your work is kept in the browser.
+- In a window 1280 by 800, every size shows its whole grid and the tracing sentence without
+  scrolling. A Valley's rows are closed up to do that.
 - Tabs share that work. Undo is forgotten when another tab changes the same sheet.
 - A saved sheet that can't be read opens blank and unsolved, and the rest are kept. If the saved text
   as a whole can't be read, as when it's cut off, the page starts afresh. Either way, the next save
@@ -104,7 +106,7 @@ These are tested only on samples.
 - Tracing, the marks that a hint shows, saving, Undo, the clock, the pointer and the keys. That
   includes two tabs at once, and one that missed the other's save.
 
-site/test/looks.py opens the built page in Chromium, and reads back the pixels of one sheet, at 1280
+site/test/looks.py opens the built page in Chromium, and reads back the pixels of two sheets, at 1280
 and 390 wide, in light and dark. It checks that a spill is red and readable in the grid and on the
 map, with or without a gauge, and that a gauge's three states look as the key shows them. Nothing
 checks other colors, or the scenery.

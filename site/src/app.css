@@ -20,6 +20,21 @@ main.short { grid-template-areas: "map desk" "map guide" }
 .guide { grid-area: guide }
 .desk { grid-area: desk; container-type: inline-size; padding: 0.75rem 1rem }
 
+/* A tall grid is closed up to fit a laptop's 800 pixels, with three lines of remark above it and two
+   of tracing below. These heights are kept together because they have to add up. */
+@media (min-width: 76rem) and (max-height: 58rem) {
+  main.tall :global(.remark) { min-height: 4rem }
+  main.tall :global(.remark p) { font-size: 0.85rem }
+  main.tall :global(.hours-grid) { --gate-height: 1.625rem; --reach-height: 1.875rem }
+  main.tall :global(.hours) { margin-top: 0.2rem; line-height: 1.25rem }
+  main.tall :global(.corner b) { line-height: inherit }
+  main.tall :global(.name) { font-size: 0.85rem; line-height: 1 }
+  main.tall :global(.share) { line-height: 1.3rem }
+  main.tall :global(.flowing) { inset-block: 2px }
+  main.tall :global(.gauge:has(+ .sent)) { font-size: 0.75rem }
+  main.tall :global(.legend) { min-height: 2.2rem; margin-top: 0.25rem; font-size: 0.8rem }
+}
+
 @media (max-width: 62rem) {
   main, main.short { grid-template: "map" "desk" "guide" / minmax(0, 1fr); gap: 0.75rem }
   .map { justify-self: center; width: 100%; max-width: 30rem }

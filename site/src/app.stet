@@ -20,7 +20,11 @@ view Page() {
       <Picker/>
       <Controls/>
     </header>
-    <main key={game.id} class.short={game.id.level == :spring}>
+    <main
+      key={game.id}
+      class.short={game.id.level == :spring}
+      class.tall={game.id.level == :valley}
+    >
       <section class="panel map" aria-label="The canal">
         <CanalMap/>
         <Timeline/>

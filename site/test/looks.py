@@ -1,5 +1,6 @@
 #!/usr/bin/env python3
 """Checks what the built page paints, since a page test sees classes and boxes but no colors."""
+import itertools
 import sys
 
 sys.dont_write_bytecode = True
@@ -13,6 +14,14 @@ TWO_SPILLS = {
         {"gate": 0, "start": 6, "hours": 1},
         {"gate": 3, "start": 7, "hours": 2},
         {"gate": 4, "start": 4, "hours": 2},
+    ]}},
+}
+
+# Every share passes A's gauge at 13:00, which puts the largest amount in the smallest cell.
+FLOOD = {
+    "last_opened": "valley-1893",
+    "sheets": {"valley-1893": {"turns": [
+        {"gate": gate, "start": 9 + gate // 2, "hours": 1} for gate in range(8)
     ]}},
 }
 
@@ -64,6 +73,7 @@ def expect_readable(page, selector, text):
 def a_spill_shows_in_the_grid(page):
     assert share(page, cell("B", 11), is_red) > 0.6, "a spill's cell should be red"
     expect_readable(page, f"{cell('B', 11)} .load", "12")
+    assert is_flagged(page, f"{cell('B', 11)} .load"), "a spill should have a !"
     assert share(page, cell("F", 12), is_red) == 0, "a cell that doesn't spill should have no red"
     expect_readable(page, f"{cell('F', 12)} .load", "3")
 
@@ -72,13 +82,21 @@ def is_flagged(page, selector):
     return page.on(selector, "getComputedStyle(it, '::after').content") == '"!"'
 
 
+def expect_gauged(page, place, reading, sent, spills):
+    expect_readable(page, f"{place} .sent", sent)
+    expect_readable(page, f"{place} .gauge", reading)
+    red = share(page, place, is_red)
+    assert red > 0.5 if spills else red < 0.2, f"{place} is {red:.0%} red"
+    assert is_flagged(page, f"{place} .sent") == spills, f"just a spill should have a !, unlike {place}"
+
+
 def a_gauge_hides_no_spill(page):
-    for place, reading, sent, spills in [(cell("A", 10), "2", "15", True), (cell("C", 12), "2", "3", False)]:
-        expect_readable(page, f"{place} .sent", sent)
-        expect_readable(page, f"{place} .gauge", reading)
-        red = share(page, place, is_red)
-        assert red > 0.5 if spills else red < 0.2, f"{place} is {red:.0%} red"
-        assert is_flagged(page, f"{place} .sent") == spills, f"just a spill should have a !, unlike {place}"
+    expect_gauged(page, cell("A", 10), "2", "15", spills=True)
+    expect_gauged(page, cell("C", 12), "2", "3", spills=False)
+
+
+def a_gauge_hides_no_flood(page):
+    expect_gauged(page, cell("A", 13), "7", "89", spills=True)
 
 
 def colors_of(page, selector):
@@ -100,7 +118,7 @@ def a_gauge_shows_whether_it_is_matched(page):
 
 
 def show_hour(page, hour):
-    page.on(cell("H", hour), "it.click()")
+    page.on(f":nth-child({hour - 5} of .hour)", "it.click()")
     page.settle()
 
 
@@ -137,16 +155,20 @@ def a_spill_shows_on_the_map(page):
             assert all(is_red(*edge) == spills for edge in bank), f"{reach}'s bank at {hour}:00 is {bank}"
 
 
+CHECKS = [
+    (TWO_SPILLS, [
+        a_spill_shows_in_the_grid,
+        a_spill_shows_on_the_map,
+        a_gauge_hides_no_spill,
+        a_gauge_shows_whether_it_is_matched,
+        a_dial_shows_whether_it_is_matched,
+    ]),
+    (FLOOD, [a_gauge_hides_no_flood]),
+]
+
 with chromium.page() as page:
-    for width in [1280, 390]:
-        for scheme in ["light", "dark"]:
-            page.open(TWO_SPILLS, width, scheme)
-            for check in [
-                a_spill_shows_in_the_grid,
-                a_gauge_hides_no_spill,
-                a_gauge_shows_whether_it_is_matched,
-                a_dial_shows_whether_it_is_matched,
-                a_spill_shows_on_the_map,
-            ]:
-                print(f"{width} wide, {scheme}: {check.__name__}", flush=True)
-                check(page)
+    for (progress, checks), width, scheme in itertools.product(CHECKS, [1280, 390], ["light", "dark"]):
+        page.open(progress, width, scheme)
+        for check in checks:
+            print(f"{check.__name__}, {width} wide, {scheme}", flush=True)
+            check(page)
