@@ -49,6 +49,8 @@ Spring 216, the narrow reaches settle everything, so there are no gauges, and th
 - In a tight fork, two signs can stand one above the other, with only their posts to say which reach
   each is for. A parcel can also pass over a sign's corner.
 - If two tabs save within milliseconds, one change can be lost, since browser storage has no lock.
+- If damaged progress fills over half of the browser's storage, which takes many thousands of sheets,
+  there's no room for its copy. The sheets that can be read are saved all the same.
 
 ## What's proved
 

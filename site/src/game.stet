@@ -1,5 +1,4 @@
 // The puzzle that's open, and the player's sheet for it.
-import json
 import router
 import storage
 import tab
@@ -102,9 +101,10 @@ fn save(changed: Sheet) {
 // Every save goes through here, since it writes over any sheet that couldn't be read. The slot only
 // sets aside text of which nothing could be.
 fn store(make_change: pure fn(edit Progress)) {
-  if Storage.get(:local, storage_key) is some(text) and json.try_decode<Progress>(text) is none {
-    _ = Storage.set(:local, "{storage_key}.unread", text)
-  }
-
-  @slot.change(make_change)
+  @slot.read_again()
+  is_set_aside = @saved.unread is some(text) and Storage.set(:local, "{storage_key}.unread", text)
+  @slot.change(it => {
+    if is_set_aside { it.unread = none }
+    make_change(edit it)
+  })
 }

@@ -147,6 +147,18 @@ test "a damaged sheet is set aside even if this tab hadn't heard of it, and stay
   expect tab.stored(:local, "progress.unread") == damaged
 }
 
+test "damaged text that couldn't be set aside at one save is set aside at the next" {
+  damaged = three_springs([Damage.late_hour, none, none])
+  tab = open_with(damaged)
+  tab.set_storage_full(true)
+  tab.press_in(cell("Idris", 12), "x")
+  tab.set_storage_full(false)
+  tab.press_in(cell("Idris", 13), "x")
+  tab.reload()
+  expect tab.count(css(".mark")) == 3 and tab.stored(:local, "progress.unread") == damaged
+  expect not (tab.stored(:local, "progress") else "").contains("unread")
+}
+
 test "two tabs add to the same sheet, even in the middle of each other's turns" {
   (one, other) = (open_tab("/"), open_tab("/"))
   one.click(cell("Idris", 8))

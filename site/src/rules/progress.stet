@@ -15,10 +15,16 @@ pub data SavedSheet {
 }
 
 // Each sheet is kept under its puzzle's `Id.text`.
-pub data Progress { last_opened: Text = "", sheets: Map<Text, SavedSheet> = Map() }
+pub data Progress {
+  last_opened: Text = "",
+  sheets: Map<Text, SavedSheet> = Map(),
+
+  // The damaged text that this was salvaged from, until that has been set aside.
+  unread: Text? = none,
+}
 
 SavedSheet is Json
-Progress is Json
+Progress is Json { skip unread }
 
 // Reads saved text, and leaves out just the sheets that are damaged. It gives none if the sheets
 // can't be told apart, as when the text is cut off.
@@ -31,9 +37,9 @@ pub fn salvage(text: Str) -> Progress? {
   lenient = json.Options { allow_duplicates: true, keep_deeper_raw: true }
   whole = json.parse_with(text, lenient) catch _ { return none }
   entries = whole.at("sheets").entries() catch _ { return none }
-  var progress = Progress { last_opened: whole.at("last_opened").as_text() else "" }
+  var progress = Progress { last_opened: whole.at("last_opened").as_text() else "", unread: text }
   for entry in entries {
-    sheet = entry.value.decode<SavedSheet>() catch _ { continue }
+    sheet = json.try_decode<SavedSheet>(entry.value.json()) else continue
     if not progress.sheets.has(entry.name) { progress.sheets[entry.name] = sheet }
   }
 

@@ -63,7 +63,9 @@ test "the next puzzle skips those that are solved, and after the last comes the 
 test "whichever sheets are damaged, and however, just those are lost" (faults: [Damage?; 3]) {
   var expected = json.decode<Progress>(three_springs([none, none, none]))
   for at, fault in faults {
-    if fault is not none { _ = expected.sheets.swap_remove("spring-{at + 1}") }
+    if fault is none { continue }
+    _ = expected.sheets.swap_remove("spring-{at + 1}")
+    expected.unread = three_springs(faults)
   }
 
   expect salvage(three_springs(faults)) == expected
