@@ -76,6 +76,8 @@ Spring 216, the narrow reaches settle everything, so there are no gauges, and th
   the answer's.
 - **Links.** The name that a puzzle gets in a link or a saved sheet reads back as the same size and
   number.
+- **Saved work.** Saving a sheet changes no other, and never takes away its tick. Saved text with no
+  damage is read whole. Picking the sound sheets out of damaged text is only tested.
 
 These proofs are about the values that site/src/rules works out, and say nothing of a call that
 panics or never ends. They stop short of the page: that it passes the right sheet and hour to the
@@ -106,12 +108,15 @@ These are tested only on samples.
 - That deduction needs every reading, that no tile of the map is used twice, and that no parcel is
   missing from a ditch.
 - Tracing, the marks that a hint shows, saving, Undo, the clock, the pointer and the keys. That
-  includes two tabs at once, and one that missed the other's save.
+  includes two tabs at once, one that missed the other's save, damaged sheets, and the remark after
+  Start over.
+- That each reading and amount has room of its own in its cell, in windows from 360 to 1920 wide, and
+  that the grid fits a laptop. Both are tried with the largest amounts, in one machine's fonts.
 
-site/test/looks.py opens the built page in Chromium, and reads back the pixels of two sheets, at 1280
-and 390 wide, in light and dark. It checks that a spill is red and readable in the grid and on the
-map, with or without a gauge, and that a gauge's three states look as the key shows them. Nothing
-checks other colors, or the scenery.
+site/test/looks.py opens the built page in Chromium, and reads back the pixels of two sheets, at
+1280 and 390 wide, in light and dark. It checks that a spill is red and readable in the grid and on
+the map, with or without a gauge, and that a gauge's three states look as the key shows them.
+Nothing checks other colors, or the scenery.
 
 ## The code
 
