@@ -19,14 +19,14 @@ only been tried in Chromium.
 - Hint points out a mistake, or else talks you through the deduction of one more turn.
 - There are four sizes, from three gates to eight, each with puzzles numbered up to 9,999. The
   address names the puzzle, and your work is kept in the browser.
-- In a window 1280 by 800, every size shows its whole grid and the tracing sentence without
-  scrolling. A Valley's rows are closed up to do that.
 - Tabs share that work. Undo is forgotten when another tab changes the same sheet.
 - A saved sheet that can't be read opens blank and unsolved, and the rest are kept. If the saved text
   as a whole can't be read, as when it's cut off, the page starts afresh. Either way, the next save
   first copies that text to "progress.unread".
 - Start over doesn't ask first. The remark then says that Undo brings the sheet back, until the next
   stroke or hint, and only while that's true.
+- In a window 1280 by 800, every size shows its whole grid and the tracing sentence without
+  scrolling. A Valley's rows are closed up to do that.
 
 ## The rules
 
