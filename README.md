@@ -16,7 +16,12 @@ only been tried in Chromium.
 - Drag along a farmer's row, or click a turn's first and last hours. Drag a turn to slide it, or one
   of its ends to stretch it. The ? button lists the keys.
 - Point at any cell to trace its water up or down the canal. The Shut and Open pencils make notes.
-- Hint points out a mistake, or else talks you through the deduction of one more turn.
+- Each row counts its farmer's turns left. Press the count for their list, where a turn can be
+  crossed off, brought back or drawn, and a whole flow crossed off or brought back.
+- Pointing at a reach also shows, in the row of each farmer below it, the amounts that they could
+  have there.
+- Hint points out a mistake, or else talks you through the deduction of one more turn, starting from
+  your notes. Back shows the page before, and Note it crosses off what the pages so far rule out.
 - There are four sizes, from three gates to eight, each with puzzles numbered up to 9,999. The
   address names the puzzle, and your work is kept in the browser.
 - Tabs share that work. Undo is forgotten when another tab changes the same sheet.
@@ -25,8 +30,9 @@ only been tried in Chromium.
   first copies that text to "progress.unread".
 - Start over doesn't ask first. The remark then says that Undo brings the sheet back, until the next
   stroke or hint, and only while that's true.
-- In a window 1280 by 800, every size shows its whole grid and the tracing sentence without
-  scrolling. A Valley's rows are closed up to do that.
+- In a window 1280 by 800, every size shows its whole grid, the tracing sentence and the amounts
+  without scrolling. A Valley's rows are closed up to do that. An open list stands above the map, or
+  below the grid in a narrow window, and covers nothing.
 
 ## The rules
 
@@ -35,12 +41,27 @@ only been tried in Chromium.
 3. Readings are taken until deduction, with no guessing, leaves one schedule.
 4. A clash is shown at the reach and hour where it happens. Its cell is red, and the amount sent has
    a "!". Under a gauge, that amount stands below the reading, and neither covers the other.
+5. A farmer's *possible* turns give their share, fit the day, and have a flow that every reach on
+   their route can hold. Your *notes* are your marks and what you cross off. A turn is *left* exactly
+   when it's possible, isn't crossed off and agrees with its row's marks. Gauges and drawn turns
+   never shorten a list.
+6. A farmer's amounts come from their drawn turn if they have one, and else from their turns left.
+7. Notes never stop you drawing a turn or winning, and drawing changes no note. What's crossed off is
+   saved, shared, undone and cleared with the rest of the sheet. A saved crossing that isn't a
+   possible turn is dropped, and costs the sheet nothing else.
+8. Hints name a wrong turn first, then a wrong mark, then a farmer whose real turn is crossed off.
+   Whatever your notes say, a hint never rules out or crosses off a turn of the answer, and following
+   hints solves the puzzle.
 
 Where the brief is silent, the page decides as follows. Flows and hours are whole numbers. The day
 doesn't wrap round: the sluice opens at 6:00 at the earliest, and every turn ends within the grid.
 A turn with the wrong amount is refused, but one that clashes can be drawn, so that you can see why
 it's wrong. Spilled water is still counted in the reaches below. In 66 Springs and 2 Hamlets, such as
 Spring 216, the narrow reaches settle everything, so there are no gauges, and the page says so.
+
+One list is open at a time. A turn that's both crossed off and against a mark shows as crossed off.
+A hint argues from the notes as they were when you asked. You can add to them and keep your place,
+but if you bring back a turn that it had started without, it's put away.
 
 ## Limits
 
