@@ -24,7 +24,7 @@ pub fn refused(refusal: Refusal, farmer: Farmer, hours: Int, day: Hours) -> Text
     :too_early => too_early(farmer)
     :too_late => "Every gate has to be shut by {time(day)}."
     :uneven => {
-      earliest = farmer.possible_turns(day).filter(turn => turn.start == farmer.distance())
+      earliest = farmer.fair_turns(day).filter(turn => turn.start == farmer.distance())
       "{farmer.name}'s share of {farmer.share} doesn't split evenly over {hours} hours. "
         + "It splits over {listed(earliest.map(turn => "{turn.hours}"), "or")}."
     }

@@ -39,7 +39,7 @@ spec fn keeps_solutions(
 }
 
 pub fn all_options(village: Village) -> Options {
-  village.farmers.map(farmer => farmer.possible_turns(village.day))
+  village.farmers.map(farmer => farmer.fair_turns(village.day))
 }
 
 pub fn all_clues(village: Village, readings: [Reading]) -> List<Clue> {

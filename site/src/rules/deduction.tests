@@ -3,8 +3,8 @@ import ./samples { fork, fork_answer, reading, turn }
 // Tries every pair of turns.
 fn search(readings: [Reading]) -> List<Schedule> {
   var found = List<Schedule>()
-  for first in fork.farmers[0].possible_turns(fork.day) {
-    for second in fork.farmers[1].possible_turns(fork.day) {
+  for first in fork.farmers[0].fair_turns(fork.day) {
+    for second in fork.farmers[1].fair_turns(fork.day) {
       if fork.is_solved_by([first, second], readings) { found.push([first, second]) }
     }
   }

@@ -120,7 +120,7 @@ fn settle(land: Land, level: Level, edit rng: Rng) -> (Village, Schedule)? {
     (hours, flow) = try draws.one_of(hours_and_flows, edit rng)
     farmer = Farmer { name: names[gate], share: hours * flow, route: plot.route }
     village.farmers.push(farmer)
-    fitting = farmer.possible_turns(level.day).filter(turn => {
+    fitting = farmer.fair_turns(level.day).filter(turn => {
       turn.hours == hours and village.clashes(copy schedule + [some(turn)]).is_empty()
     })
 

@@ -85,11 +85,23 @@ pub fn Farmer.turn(self, start: Int, hours: Int, day: Hours) -> Turn fails Refus
   Turn { start, hours, flow: @share / hours }
 }
 
-pub fn Farmer.possible_turns(self, day: Hours) -> List<Turn> {
+// By flow, largest first, and then by start, so no turn comes twice.
+pub spec fn are_in_order(turns: [Turn]) -> Bool {
+  every later in 0..turns.size {
+    every earlier in 0..later {
+      turns[earlier].flow > turns[later].flow
+        or (turns[earlier].flow == turns[later].flow and turns[earlier].start < turns[later].start)
+    }
+  }
+}
+
+pub fn Farmer.fair_turns(self, day: Hours) -> List<Turn> {
   claim every turn in result { @may_take(turn, day) }
   claim every turn: Turn {
     if @may_take(turn, day) { result.has(turn) }
   }
+
+  claim are_in_order(result)
 
   var turns = List<Turn>()
   for hours in 1..=day {

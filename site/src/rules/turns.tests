@@ -23,7 +23,7 @@ test "water passes each reach an hour after the one above it" {
 }
 
 test "a short day leaves few turns" {
-  spans = idris.possible_turns(6).map(turn => (turn.start, turn.hours))
+  spans = idris.fair_turns(6).map(turn => (turn.start, turn.hours))
   expect spans == [(3, 1), (4, 1), (5, 1), (3, 2), (4, 2), (3, 3)]
-  expect idris.possible_turns(3).is_empty()
+  expect idris.fair_turns(3).is_empty()
 }

@@ -16,6 +16,28 @@ pub spec fn Spot.is_before(self, other: Spot) -> Bool {
 
 pub data Reading { spot: Spot, flow: Int }
 
+// A possible turn is a fair one that would spill nowhere, if it had the canal to itself.
+pub spec fn Village.is_possible(self, gate: Size, turn: Turn) -> Bool {
+  gate < @farmers.size
+    and turns.is_fair(turn, @farmers[gate], @day)
+    and every reach in @farmers[gate].route { turn.flow <= @capacities[reach] }
+}
+
+pub fn Village.allows(self, gate: Size, turn: Turn) -> Bool {
+  claim result == @is_possible(gate, turn)
+
+  farmer = @farmers.get(gate) else return false
+  farmer.may_take(turn, @day) and farmer.route.all(reach => turn.flow <= @capacities[reach])
+}
+
+pub fn Village.possible_turns(self, gate: Size) -> List<Turn> {
+  require gate < @farmers.size
+  claim every turn: Turn { result.has(turn) == @is_possible(gate, turn) }
+  claim turns.are_in_order(result)
+
+  @farmers[gate].fair_turns(@day).filter(turn => @allows(gate, turn))
+}
+
 // How much of the water at a spot is on its way to one gate.
 pub fn Village.flow_to(self, gate: Size, schedule: [Turn?], spot: Spot) -> Int {
   require gate < @farmers.size

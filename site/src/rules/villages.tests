@@ -30,3 +30,12 @@ test "a schedule is solved by every share, every reading and no clash" {
   expect not fork.is_solved_by([turn(2, 2, 3), turn(5, 2, 1)], [])
   expect not fork.is_solved_by([turn(2, 2, 3), turn(4, 2, 2)], [])
 }
+
+test "a possible turn fits the narrowest reach on its own route, and the largest flows come first" {
+  expect fork.possible_turns(1) == [turn(3, 2, 2), turn(4, 2, 2), turn(5, 2, 2), turn(3, 4, 1)]
+  expect fork.possible_turns(0).map(it => it.flow) == [3, 3, 3, 3, 2, 2, 2]
+
+  pinched = Village { ..fork, capacities: [4, 3, 1, 3] }
+  expect pinched.possible_turns(1) == [turn(3, 4, 1)]
+  expect pinched.possible_turns(0) == fork.possible_turns(0)
+}
