@@ -8,9 +8,13 @@ import ./villages { Village }
 pub data SavedTurn { gate: Size, start: Hours, hours: Hours }
 pub data SavedMark { cell: Cell, mark: Mark }
 
+// These are any whole numbers, so that a crossing far outside the day doesn't cost its whole sheet.
+pub data SavedCrossing { gate: Int, start: Int, hours: Int }
+
 pub data SavedSheet {
   turns: List<SavedTurn> = [],
   marks: List<SavedMark> = [],
+  crossed: List<SavedCrossing> = [],
   was_solved: Bool = false,
 }
 
@@ -62,11 +66,17 @@ pub fn Progress.keep(edit self, id: Id, sheet: Sheet, is_solved: Bool) {
   }
 
   saved.marks = sheet.marks.map((cell, mark) => SavedMark { cell, mark })
+  saved.crossed = sheet.crossed.map(it => SavedCrossing {
+    gate: it.gate,
+    start: it.turn.start,
+    hours: it.turn.hours,
+  })
+
   if is_solved { saved.was_solved = true }
 }
 
-// What's saved may have been edited by hand, so a turn or a mark that doesn't fit this puzzle is
-// left out.
+// What's saved may have been edited by hand, so a turn, a mark or a crossing that doesn't fit this
+// puzzle is left out.
 pub fn Progress.sheet_for(self, id: Id, village: Village) -> Sheet {
   claim result.village == village
 
@@ -79,6 +89,16 @@ pub fn Progress.sheet_for(self, id: Id, village: Village) -> Sheet {
 
   for note in saved.marks {
     if sheet.has_cell(note.cell) { sheet.set_mark(note.cell, note.mark) }
+  }
+
+  for gate in 0..village.farmers.size {
+    named = village.possible_turns(gate).filter(turn => saved.crossed.has(SavedCrossing {
+      gate,
+      start: turn.start,
+      hours: turn.hours,
+    }))
+
+    sheet.set_crossed(gate, named, true)
   }
 
   sheet

@@ -3,7 +3,12 @@ import ./samples { fork }
 
 type Gate = Size where it < 2
 type Hour = Int where 0 <= it < 7
-type Edit = draw(Gate, Hour, Hour) | clear(Gate) | pencil(Gate, Hour, Mark?)
+
+type Edit =
+  | draw(Gate, Hour, Hour)
+  | clear(Gate)
+  | pencil(Gate, Hour, Mark?)
+  | cross(Gate, Hour, Bool)
 
 // Two of these share a size, and two a number.
 const ids = [
@@ -19,6 +24,8 @@ fn make(change: Edit, edit sheet: Sheet) {
     :draw(gate, start, hours) => sheet.open_gate(gate, start, hours) catch _ { return }
     :clear(gate) => sheet.shut_gate(gate)
     :pencil(gate, hour, mark) => sheet.set_mark(Cell { gate, hour }, mark)
+    :cross(gate, start, is_crossed) =>
+      sheet.set_crossed(gate, fork.possible_turns(gate).filter(it => it.start == start), is_crossed)
   }
 }
 
@@ -47,6 +54,33 @@ test "what the first version of the page saved can still be read" {
   sheet = progress.sheet_for(ids[0], fork)
   expect sheet.schedule == [none, samples.turn(5, 2, 2)] and progress.has_solved(ids[0])
   expect sheet.marks.get(Cell { gate: 0, hour: 3 }) == Mark.open
+}
+
+test "a saved crossing that isn't a possible turn is dropped, and nothing else is" {
+  (gate, start, hours) = each(
+    (1, 3, 1),  // Too strong for the route.
+    (1, 3, 3),
+    (1, 2, 2),
+    (1, 6, 2),
+    (1, 3, 0),
+    (1, 30, 2),
+    (1, -3, 2),
+    (2, 3, 2),
+    (-1, 3, 2),
+    (1, 4, 2),  // The same as the sound one.
+  )
+
+  text = json.fill(
+    `{"sheets":{"spring-1":{"crossed":[{"gate":?,"start":?,"hours":?},{"gate":1,"start":4,"hours":2}]}}}`,
+    gate,
+    start,
+    hours,
+  )
+
+  progress = salvage(text) else panic("it can be read")
+  expect progress.unread is none
+  expect progress.sheet_for(ids[0], fork).crossed.keys()
+    == [sheets.Crossing { gate: 1, turn: samples.turn(4, 2, 2) }]
 }
 
 test "the next puzzle skips those that are solved, and after the last comes the first" {

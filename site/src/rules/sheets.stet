@@ -9,10 +9,14 @@ pub data Cell { gate: Size, hour: Hours }
 // A note in pencil, which moves no water.
 pub type Mark = shut | open
 
+// One of a farmer's possible turns, which the player has crossed off their list.
+pub data Crossing { gate: Size, turn: Turn }
+
 pub type Sheet {
   pub readonly village: Village,
   pub readonly schedule: Schedule,
   pub readonly marks: Map<Cell, Mark>,
+  pub readonly crossed: Set<Crossing>,
 }
   claim @schedule.size == @village.farmers.size
   claim every gate, entry in @schedule {
@@ -21,10 +25,11 @@ pub type Sheet {
   claim every cell, _ in @marks {
     cell.gate < @village.farmers.size and cell.hour < @village.day
   }
+  claim every crossing in @crossed { @village.is_possible(crossing.gate, crossing.turn) }
 
 pub fn Sheet.new(take village: Village) -> Sheet {
   schedule: Schedule = List.filled(village.farmers.size, none)
-  Sheet { village, schedule, marks: Map() }
+  Sheet { village, schedule, marks: Map(), crossed: Set() }
 }
 
 // Gives a gate a new turn, in place of any that it had.
@@ -77,4 +82,30 @@ pub fn Sheet.set_mark(edit self, cell: Cell, mark: Mark?) {
   if mark is some(kind) { @marks[cell] = kind } else { _ = @marks.swap_remove(cell) }
 }
 
-pub fn Sheet.is_blank(self) -> Bool { @marks.is_empty() and @schedule.all(turn => turn is none) }
+pub fn Sheet.is_crossed(self, gate: Size, turn: Turn) -> Bool {
+  @crossed.has(Crossing { gate, turn })
+}
+
+// Crosses off some of a farmer's turns, or brings them back.
+pub fn Sheet.set_crossed(edit self, gate: Size, chosen: [Turn], is_crossed: Bool) {
+  require chosen.all(turn => @village.allows(gate, turn))
+  claim every other: Crossing {
+    @crossed.has(other)
+      == if other.gate == gate and chosen.has(other.turn) {
+        is_crossed
+      } else {
+        (old @crossed).has(other)
+      }
+  }
+
+  claim identical(self, Sheet { ..old self, crossed: @crossed })
+
+  for turn in chosen {
+    crossing = Crossing { gate, turn }
+    if is_crossed { @crossed.add(crossing) } else { @crossed.swap_remove(crossing) }
+  }
+}
+
+pub fn Sheet.is_blank(self) -> Bool {
+  @marks.is_empty() and @crossed.is_empty() and @schedule.all(turn => turn is none)
+}
