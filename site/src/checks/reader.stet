@@ -6,6 +6,7 @@ import ../rules/sheets { Sheet }
 import ../rules/turns { Turn }
 import ../rules/villages { Reading, Spot }
 import ../tutor/lessons { Page }
+import ./lists { narrowest }
 import ./waterworks { carried, hours_to_gate, taken }
 
 pub data Untrue { text: Text, why: Text }
@@ -37,20 +38,10 @@ fn Reader.new(puzzle: Puzzle, sheet: Sheet) -> Reader {
   village = puzzle.village
   possible = List.filled_by(village.farmers.size, gate => {
     if sheet.schedule[gate] is some(drawn) { return [drawn] }
-    waterworks.fair_turns(puzzle.land, gate, village.farmers[gate].share, village.day)
-      .filter(turn => turn.flow <= narrowest(puzzle, gate))
+    lists.possible(puzzle, gate)
   })
 
   Reader { puzzle, possible }
-}
-
-fn narrowest(puzzle: Puzzle, gate: Size) -> Int {
-  var least = Int.max_value()
-  for reach, capacity in puzzle.village.capacities {
-    if hours_to_gate(puzzle.land, reach, gate) is not none { least = min(least, capacity) }
-  }
-
-  least
 }
 
 // Returns the gate that the hint is about.
