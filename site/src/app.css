@@ -15,9 +15,14 @@ main {
 /* A short grid leaves room for the rules beneath it. */
 main.short { grid-template-areas: "map desk" "map guide" }
 
+/* An open list moves the map down, so that it covers nothing. */
+main:has(.listed) { grid-template: "list desk" auto "map desk" auto "guide desk" 1fr / minmax(0, 5fr) minmax(0, 7fr) }
+main.short:has(.listed) { grid-template-areas: "list desk" "map desk" "map guide"; grid-template-rows: auto auto 1fr }
+
 .panel { border: 1px solid var(--rule); border-radius: 14px; background: var(--sheet); box-shadow: 0 2px 10px #5b3a1c12 }
 .map { grid-area: map; overflow: hidden }
 .guide { grid-area: guide }
+.listed { grid-area: list }
 .desk { grid-area: desk; container-type: inline-size; padding: 0.75rem 1rem }
 
 /* A tall grid is closed up to fit a laptop's 800 pixels, with three lines of remark above it and two
@@ -37,6 +42,7 @@ main.short { grid-template-areas: "map desk" "map guide" }
 
 @media (max-width: 62rem) {
   main, main.short { grid-template: "map" "desk" "guide" / minmax(0, 1fr); gap: 0.75rem }
+  main:has(.listed), main.short:has(.listed) { grid-template: "map" "desk" "list" "guide" / minmax(0, 1fr) }
   .map { justify-self: center; width: 100%; max-width: 30rem }
 }
 

@@ -2,8 +2,10 @@ import widgets/tooltips
 import ./commands
 import ./game
 import ./grid/grid { Grid }
+import ./hand
 import ./help { Controls, Rules }
 import ./legend { Legend }
+import ./list/turn_list { TurnList }
 import ./map/canal_map { CanalMap }
 import ./map/timeline { Timeline }
 import ./picker { Picker }
@@ -35,6 +37,9 @@ view Page() {
         <Grid/>
         <Legend/>
       </section>
+      if hand.listed is some(gate) {
+        <div class="panel listed"><TurnList key={gate} gate={gate}/></div>
+      }
       <div class="guide"><Rules/></div>
     </main>
     <tooltips.Tooltips/>

@@ -26,10 +26,12 @@ pub fn press_key(event: KeyEvent) {
     :water => hand.pick_up(none)
     :shut => hand.pick_up(Mark.shut)
     :open => hand.pick_up(Mark.open)
-    :cancel => if hand.stroke is none and hand.complaint is none {
+    :cancel => if hand.stroke is not none or hand.complaint is not none {
+      hand.let_go()
+    } else if tutor.lesson is not none {
       tutor.dismiss()
     } else {
-      hand.let_go()
+      hand.show_list(none)
     }
     :undo => hand.undo()
     :redo => hand.redo()

@@ -6,6 +6,7 @@ import ./rules/puzzles { Id }
 import ./rules/sheets { Cell, Mark }
 import ./rules/strokes { Stroke }
 import ./rules/traces { Trace }
+import ./rules/turns { Turn }
 import ./rules/villages { Spot }
 import ./tutor/tutor
 
@@ -14,6 +15,9 @@ pub var pencil: Mark? = none
 
 pub var stroke: Stroke? = none
 var pointed_at: Trace? = none
+
+// The gate whose list of turns is open.
+pub var listed: Size? = none
 
 // Why the last thing that the player tried was refused.
 pub var complaint: Text? = none
@@ -102,9 +106,27 @@ pub fn shut_gate(gate: Size) {
   game.change(it => it.shut_gate(gate))
 }
 
+pub fn show_list(gate: Size?) { @listed = gate }
+
+// Draws a turn from a farmer's list, whichever pencil is in hand.
+pub fn draw(gate: Size, turn: Turn) {
+  let_go()
+  game.change(it => it.open_gate(gate, turn.start, turn.hours)) catch _ {
+    panic("a possible turn is never refused")
+  }
+
+  follow_water(gate)
+}
+
+pub fn set_crossed(gate: Size, turns: [Turn], is_crossed: Bool) {
+  let_go()
+  game.change(it => it.set_crossed(gate, turns, is_crossed))
+}
+
 pub fn open_puzzle(id: Id) {
   pick_up(none)
   point_at(none)
+  show_list(none)
   game.open(id)
   clock.show(0)
 }

@@ -78,7 +78,7 @@ test "a reach's water is traced on to each gate that it can get to by dusk" {
 
 test "the key to the gauges comes back when the keyboard leaves the grid" {
   tab = open_tab("/")
-  tab.focus(cell("Idris", 8))
+  tab.focus(cell("Amina", 8))
   expect not tab.has_text(css(".legend"), "sent too much")
   tab.press("shift+tab")
   expect tab.is_focused("Hint") and tab.has_text(css(".legend"), "sent too much")

@@ -29,3 +29,10 @@ pub fn dotted(tab: BrowserTab, cells: Str) -> Text {
 }
 
 pub fn remark(tab: BrowserTab) -> Text { tab.texts(css(".remark p")).join("") }
+
+// Each row's count of turns left, from the top.
+pub fn counts(tab: BrowserTab) -> List<Int> {
+  tab.texts(css(".count")).map(text => text.strip_suffix(" left")?.to_int() else panic("a count reads as a number left"))
+}
+
+pub fn open_list(tab: BrowserTab, name: Str) { tab.click(css(".count[aria-label^='{name}:']")) }

@@ -1,4 +1,5 @@
-// How hours and reaches are named on the page.
+// How hours, turns and reaches are named on the page.
+import ./rules/turns { Turn }
 
 const dawn = 6
 const reach_letters = "ABCDEFGHIJKLMNOPQRSTUVWXYZ"
@@ -6,6 +7,8 @@ const reach_letters = "ABCDEFGHIJKLMNOPQRSTUVWXYZ"
 pub fn clock_hour(hour: Int) -> Int { dawn + hour }
 
 pub fn time(hour: Int) -> Text { "{clock_hour(hour)}:00" }
+
+pub fn shape(turn: Turn) -> Text { "{turn.flow} × {turn.hours}h" }
 
 pub fn letter(reach: Size) -> Text { reach_letters[reach..reach + 1] }
 

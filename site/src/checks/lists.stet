@@ -55,7 +55,9 @@ pub fn scribbled(puzzle: Puzzle, seed: Int, is_careful: Bool) -> Sheet {
 
     drawn: Turn? = if is_careful { answer } else { turns[rng.below(turns.size)] }
     if rng.below(4) == 0 and drawn is some(turn) {
-      sheet.open_gate(gate, turn.start, turn.hours) catch _ { panic("a possible turn can be drawn") }
+      sheet.open_gate(gate, turn.start, turn.hours) catch _ {
+        panic("a possible turn can be drawn")
+      }
     }
   }
 

@@ -45,7 +45,14 @@
 .first::before { left: 0 }
 .last::after { right: 0 }
 
-.sum { display: flex; align-items: center; justify-content: end; color: var(--muted-foreground); font-size: 0.8rem; white-space: nowrap }
+/* These two share the row's last column, one at each end. */
+.notes, .sum { grid-area: 1 / -2 }
+.notes { display: flex; align-items: center; justify-self: start; gap: 0.25rem; padding-left: 0.3rem; font-size: 0.75rem; white-space: nowrap }
+.count { width: 3.1rem; height: 1.5rem; min-height: 0; padding: 0; font-size: inherit }
+.count[aria-expanded="true"] { box-shadow: inset 0 0 0 2px var(--farmer) }
+.count.none-left { background: var(--spill); color: white; font-weight: 700 }
+
+.sum { display: flex; justify-self: end; align-items: center; color: var(--muted-foreground); font-size: 0.8rem; white-space: nowrap }
 
 .mark { position: absolute; inset: 0; display: grid; place-items: center; color: var(--muted-foreground) }
 .mark-open { color: var(--foreground) }
@@ -61,6 +68,11 @@
 }
 
 @container (max-width: 34rem) {
+  /* There's no room beside the hours, so the count has a line of its own below them. */
+  :global(.hours-grid) .line.gate { grid-template-rows: var(--gate-height) 1.9rem; height: auto }
+  .notes { grid-area: 2 / 1 / auto / -1; align-self: start; gap: 0.4rem; padding: 1px 0 0 }
+  .count { width: calc(var(--head-width) - 0.2rem) }
+
   .who { padding-right: 0.2rem }
   .name { min-width: 0 }
   .name small { font-size: 0.6rem; letter-spacing: -0.03em }

@@ -2,6 +2,8 @@
 import icons { Icon }
 import ../game
 import ../hand
+import ../list/turn_list
+import ../rules/notes
 import ../rules/sheets { Cell, Mark }
 import ../rules/strokes { Stroke }
 import ../rules/turns { Farmer, Turn }
@@ -14,6 +16,7 @@ var pressed_by = 0
 
 pub view GateRow(gate: Size, farmer: Farmer, turn: Turn?) {
   live stroke = if hand.stroke?.gate == gate { hand.stroke } else { none }
+  live left = notes.turns_left(hand.sheet, gate).size
 
   <div class="line gate farmer-{gate}" role="row">
     <div class="who" role="rowheader">
@@ -25,9 +28,21 @@ pub view GateRow(gate: Size, farmer: Farmer, turn: Turn?) {
     for hour in 0..game.village.day {
       <GateCell cell={Cell { gate, hour }} farmer={farmer} turn={turn} stroke={@stroke}/>
     }
+    <div class="notes" role="gridcell">
+      <button
+        id={turn_list.count_id(gate)}
+        class="count"
+        class.none-left={@left == 0}
+        aria-label="{farmer.name}: {@left} left"
+        aria-expanded={hand.listed == gate}
+        on.click={turn_list.open_or_close(gate)}
+      >
+        "{@left} left"
+      </button>
+    </div>
     <div class="sum" role="gridcell">
       if turn is some(taken) {
-        <span>"{taken.flow} × {taken.hours}h"</span>
+        <span>{words.shape(taken)}</span>
         <button
           class="ghost icon small"
           aria-label="Clear {farmer.name}'s turn"

@@ -2,7 +2,7 @@
   --gate-height: 2.9rem;
   --reach-height: 2.6rem;
   --head-width: 7rem;
-  --tail-width: 4.9rem;
+  --tail-width: 9.75rem;
   font-variant-numeric: tabular-nums;
   user-select: none;
   -webkit-user-select: none;
@@ -25,6 +25,7 @@
 .hour.now { background: var(--water); color: var(--foreground) }
 small { color: inherit; font-size: 0.7rem; font-weight: 400 }
 .tail { padding-left: 0.75rem }
+.hours:first-child .tail { text-align: end }
 
 .hours-grid :global(.traced::after) {
   content: "";
@@ -40,7 +41,11 @@ small { color: inherit; font-size: 0.7rem; font-weight: 400 }
   .crowded .hour small { display: none }
 }
 
+@container (max-width: 38rem) {
+  .hour small { display: none }
+}
+
 @container (max-width: 34rem) {
   .hours-grid { --head-width: 4.3rem; --tail-width: 1.4rem; --gate-height: 2.4rem; --reach-height: 2.3rem; font-size: 0.8rem }
-  .hour small, .tail, .corner small { display: none }
+  .tail, .corner small { display: none }
 }

@@ -17,7 +17,7 @@
 .clash .layers { display: none }
 .clash .load::after, .clash .sent::after { content: "!" }
 
-.served { display: flex; flex-wrap: wrap; align-content: center; gap: 2px; max-width: 4rem; padding-left: 0.75rem }
+.served { display: flex; flex-wrap: wrap; align-content: center; gap: 2px; padding-left: 0.75rem }
 .served i { width: 10px; height: 10px; border-radius: 50%; background: var(--farmer) }
 
 @container (max-width: 34rem) {

@@ -37,8 +37,7 @@ fn page_after(count: Size, argument: Argument, village: Village) -> Page {
 
 fn opening(village: Village, gate: Size, turns: [Turn]) -> Text {
   farmer = village.farmers[gate]
-  shapes =
-    turns.filter(turn => turn.start == farmer.distance()).map(turn => "{turn.flow} × {turn.hours}h")
+  shapes = turns.filter(turn => turn.start == farmer.distance()).map(words.shape)
   "Look at {farmer.name}. The narrowest reach on the way holds {hints.narrowest_capacity(village, gate)}, "
     + "so a share of {farmer.share} only fits the day as {listed(shapes, "or")}."
 }
