@@ -24,6 +24,9 @@ pub var complaint: Text? = none
 
 pub live traced = if @pointed_at is none { tutor.page?.trace } else { @pointed_at }
 
+// The reach and hour that the player is pointing at. A hint's own trace doesn't count.
+pub live pointed_spot: Spot? = if @pointed_at is some(:reach(spot)) { spot } else { none }
+
 // The page draws this, so that the water follows a drag before it's let go.
 pub live sheet = if @stroke is some(stroke) { stroke.preview(game.sheet) } else { game.sheet }
 

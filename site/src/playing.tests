@@ -36,3 +36,8 @@ pub fn counts(tab: BrowserTab) -> List<Int> {
 }
 
 pub fn open_list(tab: BrowserTab, name: Str) { tab.click(css(".count[aria-label^='{name}:']")) }
+
+// What each row shows of the amounts at the reach that's pointed at, from the top.
+pub fn amounts(tab: BrowserTab) -> List<Text> {
+  List.filled_by(tab.count(css(".count")), gate => tab.texts(css(".farmer-{gate} .amounts")).join(""))
+}

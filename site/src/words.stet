@@ -1,5 +1,6 @@
 // How hours, turns and reaches are named on the page.
 import ./rules/turns { Turn }
+import ./rules/villages { Spot }
 
 const dawn = 6
 const reach_letters = "ABCDEFGHIJKLMNOPQRSTUVWXYZ"
@@ -11,6 +12,8 @@ pub fn time(hour: Int) -> Text { "{clock_hour(hour)}:00" }
 pub fn shape(turn: Turn) -> Text { "{turn.flow} × {turn.hours}h" }
 
 pub fn letter(reach: Size) -> Text { reach_letters[reach..reach + 1] }
+
+pub fn place(spot: Spot) -> Text { "{letter(spot.reach)} at {time(spot.hour)}" }
 
 // Joins items as a sentence would, as in "2, 3 or 6".
 pub fn listed(items: [Text], joiner: Str) -> Text {

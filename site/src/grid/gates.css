@@ -51,6 +51,10 @@
 .count { width: 3.1rem; height: 1.5rem; min-height: 0; padding: 0; font-size: inherit }
 .count[aria-expanded="true"] { box-shadow: inset 0 0 0 2px var(--farmer) }
 .count.none-left { background: var(--spill); color: white; font-weight: 700 }
+.amounts { padding-inline: 0.2rem; border-radius: 5px; background: color-mix(in srgb, var(--farmer) 18%, transparent); line-height: 1.25rem }
+
+/* The column's heading says this, where there's room for one. */
+.where { display: none; color: var(--muted-foreground); font-size: inherit }
 
 .sum { display: flex; justify-self: end; align-items: center; color: var(--muted-foreground); font-size: 0.8rem; white-space: nowrap }
 
@@ -69,9 +73,10 @@
 
 @container (max-width: 34rem) {
   /* There's no room beside the hours, so the count has a line of its own below them. */
-  :global(.hours-grid) .line.gate { grid-template-rows: var(--gate-height) 1.9rem; height: auto }
+  :global(.hours-grid) .line.gate { grid-template-rows: var(--gate-height) 2rem; height: auto }
   .notes { grid-area: 2 / 1 / auto / -1; align-self: start; gap: 0.4rem; padding: 1px 0 0 }
-  .count { width: calc(var(--head-width) - 0.2rem) }
+  .count { width: calc(var(--head-width) - 0.2rem); border-left: 3px solid var(--farmer) }
+  .where { display: inline }
 
   .who { padding-right: 0.2rem }
   .name { min-width: 0 }

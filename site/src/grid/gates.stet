@@ -7,6 +7,7 @@ import ../rules/notes
 import ../rules/sheets { Cell, Mark }
 import ../rules/strokes { Stroke }
 import ../rules/turns { Farmer, Turn }
+import ../rules/villages { Spot }
 import ../tutor/tutor
 import ../words
 import ./cursor
@@ -39,6 +40,7 @@ pub view GateRow(gate: Size, farmer: Farmer, turn: Turn?) {
       >
         "{@left} left"
       </button>
+      if hand.pointed_spot is some(spot) { <Amounts gate={gate} spot={spot}/> }
     </div>
     <div class="sum" role="gridcell">
       if turn is some(taken) {
@@ -53,6 +55,15 @@ pub view GateRow(gate: Size, farmer: Farmer, turn: Turn?) {
       }
     </div>
   </div>
+}
+
+view Amounts(gate: Size, spot: Spot) {
+  amounts = notes.amounts_at(hand.sheet, gate, spot) else return
+
+  <b class="amounts">
+    if amounts.is_empty() { "none left" } else { {words.listed(amounts.map(it => "{it}"), "or")} }
+  </b>
+  <small class="where">"in {words.place(spot)}"</small>
 }
 
 view GateCell(cell: Cell, farmer: Farmer, turn: Turn?, stroke: Stroke?) {

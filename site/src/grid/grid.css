@@ -25,7 +25,7 @@
 .hour.now { background: var(--water); color: var(--foreground) }
 small { color: inherit; font-size: 0.7rem; font-weight: 400 }
 .tail { padding-left: 0.75rem }
-.hours:first-child .tail { text-align: end }
+.hours:first-child .tail { text-align: end; white-space: nowrap }
 
 .hours-grid :global(.traced::after) {
   content: "";

@@ -7,6 +7,8 @@ import ./gates { GateRow }
 import ./reaches { ReachRow }
 
 pub view Grid() {
+  live gates_tail = hand.pointed_spot.map(it => "could have in {words.place(it)}") else "flow × hours"
+
   <div
     class="hours-grid"
     class.crowded={game.village.farmers.size > 4}
@@ -16,7 +18,7 @@ pub view Grid() {
     on.pointerleave={if not event.touch { hand.point_at(none) }}
     on.focusout={hand.point_at(none)}
   >
-    <Hours title="Gate" measure="share" tail="flow × hours"/>
+    <Hours title="Gate" measure="share" tail={@gates_tail}/>
     for gate, farmer in game.village.farmers key gate {
       <GateRow gate={gate} farmer={farmer} turn={hand.sheet.schedule[gate]}/>
     }
