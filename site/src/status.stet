@@ -20,9 +20,10 @@ fn most_pressing_remark() -> Remark {
 }
 
 table remedy(hint: Hint) -> Str {
-  :wrong_turn(_) => "Clear it"
-  :wrong_mark(_) => "Rub it out"
-  :argument(_)   => "Fill it in"
+  :wrong_turn(_)     => "Clear it"
+  :wrong_mark(_)     => "Rub it out"
+  :wrong_crossing(_) => "Bring them back"
+  :argument(_)       => "Fill it in"
 }
 
 fn next_label() -> Text {

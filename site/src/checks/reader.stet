@@ -2,7 +2,7 @@
 // checks them against the puzzle and against its own list of the turns that are still possible.
 import ../rules/hints
 import ../rules/puzzles { Puzzle }
-import ../rules/sheets { Sheet }
+import ../rules/sheets { Cell, Sheet }
 import ../rules/turns { Turn }
 import ../rules/villages { Reading, Spot }
 import ../tutor/lessons { Page }
@@ -18,6 +18,12 @@ pub fn follow_hints(puzzle: Puzzle, take sheet: Sheet) fails Untrue {
   while hints.hint_for(puzzle, sheet) is some(hint) {
     var reader = Reader(puzzle, sheet)
     pages = lessons.pages_of(hint, puzzle.village)
+    if reader.read_mistake(pages[0], sheet) is some(mended) {
+      _ = hint.apply(edit sheet)
+      reader.demand(pages.size == 1 and sheet == mended, "it mends something else")
+      continue
+    }
+
     gate = reader.read_opening(pages[0])
     for page in pages[1..] { reader.read_step(page) }
 
@@ -38,20 +44,65 @@ fn Reader.new(puzzle: Puzzle, sheet: Sheet) -> Reader {
   village = puzzle.village
   possible = List.filled_by(village.farmers.size, gate => {
     if sheet.schedule[gate] is some(drawn) { return [drawn] }
-    lists.possible(puzzle, gate)
+    lists.left(puzzle, sheet, gate)
   })
 
   Reader { puzzle, possible }
 }
 
+// Returns the sheet without the mistake that the page names, or none if the sheet has no mistake.
+fn Reader.read_mistake(edit self, page: Page, take sheet: Sheet) -> Sheet? fails Untrue {
+  @text = page.text
+  answer = copy @puzzle.answer
+  gates = List.filled_by(answer.size, gate => gate)
+  turns = gates.filter(gate => sheet.schedule[gate] is some(turn) and turn != answer[gate])
+  marks =
+    sheet.marks.filter((cell, mark) => (taken(answer[cell.gate], cell.hour) > 0) != (mark == :open))
+  crossings = sheet.crossed.filter(it => it.turn == answer[it.gate])
+
+  if not turns.is_empty() {
+    [name] = blanks(@text, "_'s turn isn't the one in the lost schedule.") else fail @unreadable()
+    @demand(turns.has(@gate_named(name)), "that turn isn't wrong")
+    sheet.shut_gate(@gate_named(name))
+  } else if not marks.is_empty() {
+    [name, time] = blanks(@text, "Your mark for _ at _:00 is mistaken.") else fail @unreadable()
+    cell = Cell { gate: @gate_named(name), hour: @number(time) - 6 }
+    @demand(marks.has(cell), "that mark isn't wrong")
+    sheet.set_mark(cell, none)
+  } else if not crossings.is_empty() {
+    [name] = blanks(@text, "One of the turns that you crossed off for _ is the real one.")
+      else fail @unreadable()
+    gate = @gate_named(name)
+    @demand(crossings.any(it => it.gate == gate), "that farmer's real turn isn't crossed off")
+    sheet.set_crossed(gate, lists.possible(@puzzle, gate), false)
+  } else {
+    return none
+  }
+
+  sheet
+}
+
 // Returns the gate that the hint is about.
 fn Reader.read_opening(edit self, page: Page) -> Size fails Untrue {
   @text = page.text
+  if blanks(@text, "Look at _. Your notes leave _.") is [name, said] {
+    gate = @gate_named(name)
+    left = @possible[gate]
+    @demand(left != lists.possible(@puzzle, gate), "the notes say nothing of that farmer")
+    @demand(
+      said == if left is [turn] { only_turn(turn) } else { "{left.size} turns" },
+      "the notes leave {left}",
+    )
+
+    return gate
+  }
+
   [name, holds, share, shapes] = blanks(
     @text,
     "Look at _. The narrowest reach on the way holds _, so a share of _ only fits the day as _.",
   ) else fail @unreadable()
   gate = @gate_named(name)
+  @demand(@possible[gate] == lists.possible(@puzzle, gate), "it ignores the notes")
   @demand(holds == "{narrowest(@puzzle, gate)}", "that isn't the narrowest reach")
   @demand(share == "{@puzzle.village.farmers[gate].share}", "that isn't the share")
   fitting = distinct(@possible[gate].map(turn => "{turn.flow} × {turn.hours}h"))
@@ -91,7 +142,7 @@ fn Reader.read_step(edit self, page: Page) fails Untrue {
   @demand(
     rest
       == if left is [turn] {
-        "That leaves one turn: {turn.flow} an hour from {turn.start + 6}:00 until {turn.start + turn.hours + 6}:00."
+        "That leaves {only_turn(turn)}."
       } else {
         "{name} has {left.size} possible turns left."
       },
@@ -162,6 +213,10 @@ fn Reader.amounts(self, text: Str) -> List<Int> fails Untrue {
   [first, last] = blanks(text, "_ to _") else return items(text).map(item => @number(item))
   least = @number(first)
   List.filled_by(@number(last) - least + 1, more => least + more)
+}
+
+fn only_turn(turn: Turn) -> Text {
+  "one turn: {turn.flow} an hour from {turn.start + 6}:00 until {turn.start + turn.hours + 6}:00"
 }
 
 fn items(text: Str) -> List<Text> {

@@ -30,3 +30,12 @@ test "every sentence is true, whichever turns the player has found" (
 
   expect follow_hints(puzzle, sheet) succeeds
 }
+
+test "whatever the notes say, every sentence is true and the hints solve the puzzle" {
+  level = each(Level.all)
+  number = each(1..sample_size(level) + 1)
+  puzzle = Puzzle(Id { level, number })
+  for is_careful in [true, false] {
+    expect follow_hints(puzzle, lists.scribbled(puzzle, number, is_careful)) succeeds
+  }
+}

@@ -1,14 +1,19 @@
 // Finds a short line of reasoning that settles one more gate.
 import ./deduction { Options, Step }
+import ./notes
 import ./puzzles { Puzzle }
-import ./sheets { Cell, Mark, Sheet }
+import ./sheets { Cell, Crossing, Mark, Sheet }
 import ./turns { Turn }
 import ./villages { Schedule, Spot, Village }
 
 // Starting from `options`, the steps leave just one turn for the gate.
 pub data Argument { gate: Size, options: Options, steps: List<Step> }
 
-pub type Hint = wrong_turn(gate: Size) | wrong_mark(Cell) | argument(Argument)
+pub type Hint =
+  | wrong_turn(gate: Size)
+  | wrong_mark(Cell)
+  | wrong_crossing(gate: Size)
+  | argument(Argument)
 
 // The argument starts with the schedule still possible, and only cites clues that are true of it.
 pub spec fn Argument.holds_for(self, schedule: [Turn?], village: Village) -> Bool {
@@ -19,9 +24,28 @@ pub spec fn Argument.holds_for(self, schedule: [Turn?], village: Village) -> Boo
     }
 }
 
+// The argument knows the drawn turns and all that the notes say, and nothing more.
+spec fn Argument.starts_from(self, sheet: Sheet) -> Bool {
+  @options.size == sheet.schedule.size and every gate, turns in @options {
+    every turn: Turn { turns.has(turn) == notes.is_candidate(sheet, gate, turn) }
+  }
+}
+
 spec fn has_no_wrong_turn(sheet: Sheet, puzzle: Puzzle) -> Bool {
   sheet.village == puzzle.village
     and every gate, turn in sheet.schedule { turn is none or turn == puzzle.answer[gate] }
+}
+
+spec fn has_no_wrong_mark(sheet: Sheet, puzzle: Puzzle) -> Bool {
+  every cell, mark in sheet.marks {
+    puzzle.answer[cell.gate] is some(turn) and (mark == :open) == (turn.taken_at(cell.hour) > 0)
+  }
+}
+
+spec fn has_no_mistake(sheet: Sheet, puzzle: Puzzle) -> Bool {
+  has_no_wrong_turn(sheet, puzzle)
+    and has_no_wrong_mark(sheet, puzzle)
+    and every crossing in sheet.crossed { crossing.turn != puzzle.answer[crossing.gate] }
 }
 
 // Mistakes come first, since nothing sound can be built on them. A solved sheet gets no hint.
@@ -34,8 +58,22 @@ pub fn hint_for(puzzle: Puzzle, sheet: Sheet) -> Hint? {
       some(:wrong_mark(cell)) => puzzle.answer[cell.gate] is some(turn)
         and sheet.marks.get(cell)
           == (if turn.taken_at(cell.hour) > 0 { Mark.shut } else { Mark.open })
-      some(:argument(argument)) =>
-        sheet.schedule[argument.gate] is none and argument.holds_for(puzzle.answer, puzzle.village)
+      some(:wrong_crossing(gate)) =>
+        puzzle.answer[gate] is some(turn) and sheet.crossed.has(Crossing { gate, turn })
+      some(:argument(argument)) => sheet.schedule[argument.gate] is none
+        and argument.starts_from(sheet)
+        and argument.holds_for(puzzle.answer, puzzle.village)
+    }
+  }
+
+  // Each kind of hint waits for the mistakes that come before it.
+  claim if sheet.village == puzzle.village {
+    match result {
+      some(:wrong_mark(_)) => has_no_wrong_turn(sheet, puzzle)
+      some(:wrong_crossing(_)) =>
+        has_no_wrong_turn(sheet, puzzle) and has_no_wrong_mark(sheet, puzzle)
+      some(:argument(_)) => has_no_mistake(sheet, puzzle)
+      else => true
     }
   }
 
@@ -50,6 +88,10 @@ pub fn hint_for(puzzle: Puzzle, sheet: Sheet) -> Hint? {
     if turn.covers(cell.hour) != (mark == :open) { return :wrong_mark(cell) }
   }
 
+  for gate, entry in puzzle.answer {
+    if entry is some(turn) and sheet.is_crossed(gate, turn) { return :wrong_crossing(gate) }
+  }
+
   :argument(try arguments(puzzle, sheet).min_by(argument => argument.steps.size))
 }
 
@@ -57,15 +99,17 @@ pub fn hint_for(puzzle: Puzzle, sheet: Sheet) -> Hint? {
 fn arguments(puzzle: Puzzle, sheet: Sheet) -> List<Argument> {
   claim result.is_empty() == sheet.schedule.all(turn => turn is not none)
   claim every argument in result {
-    argument.gate < sheet.schedule.size and sheet.schedule[argument.gate] is none
+    argument.gate < sheet.schedule.size
+      and sheet.schedule[argument.gate] is none
+      and argument.starts_from(sheet)
   }
 
-  claim if has_no_wrong_turn(sheet, puzzle) {
+  claim if has_no_mistake(sheet, puzzle) {
     every argument in result { argument.holds_for(puzzle.answer, puzzle.village) }
   }
 
   village = puzzle.village
-  options = plain_options(sheet)
+  options = starting_options(sheet)
   var remaining = copy options
   steps = deduction.deduce(village, deduction.all_clues(village, puzzle.readings), edit remaining)
   unset = List.filled_by(options.size, gate => gate).filter(gate => sheet.schedule[gate] is none)
@@ -98,30 +142,28 @@ proof fn answer_fits_its_route(puzzle: Puzzle, gate: Size) {
   }
 }
 
-// The turns that are on the sheet, and for each other gate, those that its narrowest reach can
-// carry.
-fn plain_options(sheet: Sheet) -> Options {
+// The turns that are drawn, and for each other gate, those that the notes leave.
+fn starting_options(sheet: Sheet) -> Options {
   claim result.size == sheet.schedule.size
-  claim every puzzle: Puzzle {
-    if has_no_wrong_turn(sheet, puzzle) { deduction.is_among(puzzle.answer, result) }
+  claim every gate, turns in result {
+    every turn: Turn { turns.has(turn) == notes.is_candidate(sheet, gate, turn) }
   }
 
-  var options = deduction.all_options(sheet.village)
-  for gate, entry in sheet.schedule {
-    limit = narrowest_capacity(sheet.village, gate)
+  claim every puzzle: Puzzle {
+    if has_no_mistake(sheet, puzzle) { deduction.is_among(puzzle.answer, result) }
+  }
+
+  var options: Options = []
+  for gate in 0..sheet.schedule.size {
     prove every puzzle: Puzzle {
       if sheet.village == puzzle.village {
-        puzzle.answer[gate] is some(turn) and turn.flow <= limit
+        puzzle.answer[gate] is some(turn) and sheet.village.is_possible(gate, turn)
       }
     } by {
       answer_fits_its_route(puzzle, gate)
     }
 
-    options[gate].retain(turn => if entry is some(drawn) {
-      turn == drawn
-    } else {
-      turn.flow <= limit
-    })
+    options.push(notes.candidates(sheet, gate))
   }
 
   options
@@ -151,6 +193,15 @@ pub fn Argument.options_after(self, count: Size, village: Village) -> Options {
   options
 }
 
+// Whether the argument has allowed for every turn that a sheet leaves.
+pub fn Argument.covers(self, sheet: Sheet) -> Bool {
+  for gate, turns in @options {
+    if not notes.candidates(sheet, gate).all(turn => turns.has(turn)) { return false }
+  }
+
+  true
+}
+
 // What all of a gate's remaining turns agree on about an hour.
 pub fn certainty(turns: [Turn], hour: Int) -> Mark? {
   claim every turn in turns {
@@ -176,6 +227,18 @@ pub fn Hint.apply(self, edit sheet: Sheet) -> Size {
     other == result or sheet.schedule[other] == entry
   }
 
+  // Filling a turn in changes no note.
+  claim if self is :argument(_) {
+    sheet.marks == old sheet.marks and sheet.crossed == old sheet.crossed
+  }
+
+  // All of a farmer's turns come back, so as not to give away the real one, and nobody else's do.
+  claim if self is :wrong_crossing(gate) {
+    every crossing: Crossing {
+      sheet.crossed.has(crossing) == (crossing.gate != gate and (old sheet.crossed).has(crossing))
+    }
+  }
+
   match self {
     :wrong_turn(gate) => {
       sheet.shut_gate(gate)
@@ -184,6 +247,10 @@ pub fn Hint.apply(self, edit sheet: Sheet) -> Size {
     :wrong_mark(cell) => {
       sheet.set_mark(cell, none)
       cell.gate
+    }
+    :wrong_crossing(gate) => {
+      sheet.set_crossed(gate, sheet.village.possible_turns(gate), false)
+      gate
     }
     :argument(argument) => {
       left = argument.options_after(argument.steps.size, sheet.village)[argument.gate]

@@ -18,6 +18,10 @@ pub fn pages_of(hint: Hint, village: Village) -> List<Page> {
       text = "Your mark for {village.farmers[cell.gate].name} at {time(cell.hour)} is mistaken."
       [Page { text, trace: :gate(cell) }]
     }
+    :wrong_crossing(gate) => {
+      name = village.farmers[gate].name
+      [Page { text: "One of the turns that you crossed off for {name} is the real one." }]
+    }
     :argument(argument) =>
       List.filled_by(argument.steps.size + 1, count => page_after(count, argument, village))
   }
@@ -37,6 +41,11 @@ fn page_after(count: Size, argument: Argument, village: Village) -> Page {
 
 fn opening(village: Village, gate: Size, turns: [Turn]) -> Text {
   farmer = village.farmers[gate]
+  if turns.size < village.possible_turns(gate).size {
+    left = if turns is [turn] { one_turn(turn) } else { "{turns.size} turns" }
+    return "Look at {farmer.name}. Your notes leave {left}."
+  }
+
   shapes = turns.filter(turn => turn.start == farmer.distance()).map(words.shape)
   "Look at {farmer.name}. The narrowest reach on the way holds {hints.narrowest_capacity(village, gate)}, "
     + "so a share of {farmer.share} only fits the day as {listed(shapes, "or")}."
@@ -67,5 +76,9 @@ fn inference(step: Step, farmer: Farmer, turns: [Turn]) -> Text {
 
 fn what_is_left(farmer: Farmer, turns: [Turn]) -> Text {
   [turn] = turns else return "{farmer.name} has {turns.size} possible turns left."
-  "That leaves one turn: {turn.flow} an hour from {time(turn.start)} until {time(turn.end())}."
+  "That leaves {one_turn(turn)}."
+}
+
+fn one_turn(turn: Turn) -> Text {
+  "one turn: {turn.flow} an hour from {time(turn.start)} until {time(turn.end())}"
 }

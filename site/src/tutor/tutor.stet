@@ -20,13 +20,14 @@ task forget {
   @asked = none
 }
 
-// The player can pencil along with an argument, and not lose their place in it.
+// The player can add notes along with an argument, and not lose their place in it. But it no longer
+// follows once they bring back a turn that it started without.
 fn still_applies(given: Lesson) -> Bool {
-  if given.id != game.id { return false }
-  if given.hint is :wrong_mark(_) {
-    given.sheet == game.sheet
-  } else {
-    given.sheet.schedule == game.sheet.schedule
+  if given.id != game.id or given.sheet.schedule != game.sheet.schedule { return false }
+  match given.hint {
+    :wrong_turn(_) => true
+    :wrong_mark(_) | :wrong_crossing(_) => given.sheet == game.sheet
+    :argument(argument) => argument.covers(game.sheet)
   }
 }
 
@@ -46,10 +47,12 @@ pub fn ask() {
 
 pub fn dismiss() { @asked = none }
 
-// What the hint has shown so far about a cell, in a row that has no turn yet.
+// What the hint has shown so far about a cell, in a row that has no turn yet. A mark that it
+// started from is still the player's own.
 pub fn mark_for(cell: Cell) -> Mark? {
   turns = try (try @page).known.get(cell.gate)
   if game.sheet.schedule[cell.gate] is not none { return none }
+  if (try @lesson).sheet.marks.has(cell) { return none }
   if cell.hour < game.village.farmers[cell.gate].distance() { return none }
   hints.certainty(turns, cell.hour)
 }

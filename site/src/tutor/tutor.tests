@@ -1,6 +1,6 @@
 import test_tabs { css, open_tab, wait }
 import ../checks/waterworks
-import ../playing { cell, pick, remark, row, solve }
+import ../playing { cell, counts, open_list, pick, remark, row, solve }
 import ../rules/puzzles { Level, Puzzle }
 
 with test_tabs
@@ -125,4 +125,53 @@ test "on every page of every hint, the marks that it shows are true of the answe
   }
 
   expect shown > 0
+}
+
+test "a crossed-off answer is pointed out after a wrong mark, and doesn't stop a win" {
+  tab = open_tab("/")
+  open_list(tab, "Idris")
+  for turn in ["2 × 2h from 10:00", "1 × 4h from 8:00"] { tab.click("Cross off {turn}") }
+  tab.press_in(cell("Amina", 11), "x")
+  expect tab.texts(css(".count")) == ["0 left", "6 left", "6 left"]
+  tab.click("Hint")
+  expect remark(tab) == "Your mark for Amina at 11:00 is mistaken."
+  tab.click("Rub it out")
+  tab.click("Hint")
+  expect remark(tab) == "One of the turns that you crossed off for Idris is the real one."
+  tab.click("Bring them back")
+  expect counts(tab) == [2, 8, 6] and tab.is_visible("Hint")
+  tab.click("Undo")
+  solve(tab)
+  expect remark(tab).ends_with("The schedule is rebuilt!") and counts(tab) == [2, 6, 6]
+}
+
+test "a hint starts from the notes" {
+  tab = open_tab("/")
+  tab.press_in(cell("Amina", 8), "x")
+  tab.click("Hint")
+  expect remark(tab) == "Look at Amina. Your notes leave one turn: 2 an hour from 9:00 until 14:00."
+  tab.click("Fill it in")
+  pick(tab, "Leila", 9, 10)
+  open_list(tab, "Idris")
+  tab.click("Cross off all 1 × 4h")
+  tab.press_in(cell("Idris", 10), "o")
+  tab.click("Hint")
+  expect remark(tab) == "Look at Idris. Your notes leave 2 turns."
+  tab.click("Go on")
+  expect remark(tab).ends_with(
+    "so Idris's gate is shut at 9:00. That leaves one turn: 2 an hour from 10:00 until 12:00."
+  )
+  expect tab.count(css("#gate-1-4 .mark-open, #gate-1-5 .mark-open")) == 2
+  expect tab.count(css("#gate-1-4 .hinted")) == 0 and tab.count(css("#gate-1-5 .hinted")) == 1
+}
+
+test "a hint stays while notes are added or those are undone, and goes with one that it rests on" {
+  (tab, other) = (open_tab("/"), open_tab("/"))
+  tab.press_in(cell("Amina", 8), "x")
+  tab.click("Hint")
+  tab.press_in(cell("Idris", 8), "x")
+  tab.click("Undo")
+  expect tab.is_visible("Fill it in")
+  if each(true, false) { tab.click("Undo") } else { other.click("Start over") }
+  expect tab.is_visible("Hint") and counts(tab) == [2, 8, 6]
 }
