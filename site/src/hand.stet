@@ -157,11 +157,27 @@ pub fn start_over() {
 }
 
 pub fn ask_for_hint() {
-  let_go()
-  point_at(none)
   game.stop_offering_undo()
   tutor.ask()
+  look_at_hint()
+}
+
+pub fn turn_hint_back() {
+  tutor.turn_back()
+  look_at_hint()
+}
+
+fn look_at_hint() {
+  let_go()
+  point_at(none)
   if @traced is some(:reach(spot)) { clock.show(spot.hour) }
+}
+
+pub fn note_hint() {
+  let_go()
+  game.change(it => if tutor.lesson is some(lesson) and lesson.hint is :argument(argument) {
+    argument.note(lesson.position, edit it)
+  })
 }
 
 pub fn follow_hint() {

@@ -1,4 +1,4 @@
-// The one remark above the grid, and the button that goes on from it.
+// The one remark above the grid, and the buttons that go on from it.
 import icons { Icon }
 import ./game
 import ./hand
@@ -45,16 +45,29 @@ fn go_on(event: PointerEvent) {
   }
 }
 
+// Back isn't on a hint's first page, so there it hands the focus on.
+fn go_back() {
+  hand.turn_hint_back()
+  if tutor.lesson?.position == 0 { Window.focus("next") }
+}
+
 pub view Status() {
   <div class="remark tone-{@remark.tone.name}">
     <p role="status">{@remark.text}</p>
+    // These come first, so that no other button slides under the pointer when they go.
+    if tutor.lesson is some(lesson) and lesson.position > 0 {
+      <div class="asides">
+        <button class="small" on.click={go_back()}>"Back"</button>
+        <button class="small" on.click={hand.note_hint()}>"Note it"</button>
+      </div>
+    }
     if tutor.lesson is not none {
       <button class="ghost icon" aria-label="Put the hint away" on.click={tutor.dismiss()}>
         <Icon name={icons.x}/>
       </button>
     }
     // It's all one button, so that it keeps the focus from one page of a hint to the next.
-    <button class="next" class.primary={game.is_solved} on.click={go_on(event)}>
+    <button id="next" class="next" class.primary={game.is_solved} on.click={go_on(event)}>
       {next_label()}
     </button>
   </div>

@@ -1,6 +1,6 @@
 // Reads hints as a wary player would. It takes the names and numbers out of each sentence, and
 // checks them against the puzzle and against its own list of the turns that are still possible.
-import ../rules/hints
+import ../rules/hints { Argument }
 import ../rules/puzzles { Puzzle }
 import ../rules/sheets { Cell, Sheet }
 import ../rules/turns { Turn }
@@ -25,7 +25,10 @@ pub fn follow_hints(puzzle: Puzzle, take sheet: Sheet) fails Untrue {
     }
 
     gate = reader.read_opening(pages[0])
-    for page in pages[1..] { reader.read_step(page) }
+    for count in 1..pages.size {
+      reader.read_step(pages[count])
+      if hint is :argument(argument) { reader.check_noting(argument, count, sheet) }
+    }
 
     reader.demand(sheet.schedule[gate] is none, "that gate already has a turn")
     reader.demand(reader.possible[gate].size == 1, "it stops before the turn is settled")
@@ -151,6 +154,20 @@ fn Reader.read_step(edit self, page: Page) fails Untrue {
 
   @possible[gate] = left
   @demand(page.known.map(spans) == @possible.map(spans), "its marks come from other turns")
+}
+
+// Note it crosses off the turns that the pages so far have taken off the reader's lists, and no
+// more.
+fn Reader.check_noting(self, argument: Argument, count: Size, sheet: Sheet) fails Untrue {
+  var noted = copy sheet, expected = copy sheet
+  argument.note(count, edit noted)
+  for gate, turns in @possible {
+    if sheet.schedule[gate] is not none { continue }
+    gone = lists.left(@puzzle, sheet, gate).filter(turn => not turns.has(turn))
+    expected.set_crossed(gate, gone, true)
+  }
+
+  @demand(noted == expected, "Note it crosses off other turns")
 }
 
 // Checks what's said of a reach, and returns the spot and the amounts that the gate could have

@@ -193,6 +193,32 @@ pub fn Argument.options_after(self, count: Size, village: Village) -> Options {
   options
 }
 
+// Crosses off the turns that the first so many steps rule out.
+pub fn Argument.note(self, count: Size, edit sheet: Sheet) {
+  claim every crossing: Crossing {
+    sheet.crossed.has(crossing) == ((old sheet.crossed).has(crossing)
+      or (crossing.gate < @options.size
+        and @options[crossing.gate].has(crossing.turn)
+        and not @options_after(count, old sheet.village)[crossing.gate].has(crossing.turn)))
+  }
+
+  claim sheet.schedule == old sheet.schedule and sheet.marks == old sheet.marks
+
+  // Whatever has been noted since the hint was asked for, it crosses off no turn of the answer.
+  claim every schedule: Schedule {
+    if @holds_for(schedule, old sheet.village) {
+      every crossing in sheet.crossed {
+        (old sheet.crossed).has(crossing) or crossing.turn != schedule[crossing.gate]
+      }
+    }
+  }
+
+  known = @options_after(count, sheet.village)
+  for gate, turns in @options {
+    sheet.set_crossed(gate, turns.filter(turn => not known[gate].has(turn)), true)
+  }
+}
+
 // Whether the argument has allowed for every turn that a sheet leaves.
 pub fn Argument.covers(self, sheet: Sheet) -> Bool {
   for gate, turns in @options {

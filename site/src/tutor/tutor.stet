@@ -45,6 +45,12 @@ pub fn ask() {
   }
 }
 
+pub fn turn_back() {
+  if @lesson is some(lesson) and lesson.position > 0 {
+    @asked = Lesson { ..lesson, position: lesson.position - 1 }
+  }
+}
+
 pub fn dismiss() { @asked = none }
 
 // What the hint has shown so far about a cell, in a row that has no turn yet. A mark that it

@@ -175,3 +175,58 @@ test "a hint stays while notes are added or those are undone, and goes with one 
   if each(true, false) { tab.click("Undo") } else { other.click("Start over") }
   expect tab.is_visible("Hint") and counts(tab) == [2, 8, 6]
 }
+
+test "Back turns a page back, and Note it crosses off what the pages so far rule out" {
+  set_time_limit(120s)
+  tab = open_tab("/?canal=valley-7")
+  tab.set_reduced_motion(true)
+  for label in ["Hint", "Go on", "Go on", "Go on"] { tab.click(label) }
+  expect remark(tab).ends_with("Idris has 2 possible turns left.")
+  expect counts(tab) == [44, 32, 36, 20, 29, 16, 10, 11]
+  tab.click("Back")
+  tab.click("Note it")
+  expect remark(tab).ends_with("Zahra has 18 possible turns left.")
+  expect counts(tab)[4] == 18 and counts(tab)[1] == 32
+  for label in ["Go on", "Note it"] { tab.click(label) }
+  noted = counts(tab)
+  expect noted[1] == 2
+  for label in ["Go on", "Fill it in"] { tab.click(label) }
+  expect row(tab, 4) == "....444......." and counts(tab) == noted and noted[4] == 18
+
+  while not tab.is_visible("Next canal") {
+    tab.click(css(".next"))
+    expect not remark(tab).contains("Idris's gate takes 1 at 18:00")
+  }
+}
+
+test "Back and Note it work by keyboard after the first page, and noting is one step to undo" {
+  tab = open_tab("/")
+  tab.press_in("Hint", "enter")
+  opening = remark(tab)
+  expect not tab.is_visible("Back") and not tab.is_visible("Note it")
+  for key in ["enter", "shift+tab", "shift+tab", "enter", "enter"] { tab.press(key) }
+  expect counts(tab) == [1, 8, 6] and tab.is_focused("Note it") and row(tab, 0) == "........"
+  tab.press("ctrl+z")
+  expect counts(tab) == [2, 8, 6] and tab.is_disabled("Undo") and tab.is_visible("Fill it in")
+  for key in ["shift+tab", "enter"] { tab.press(key) }
+  expect remark(tab) == opening and tab.is_focused("Go on") and not tab.is_visible("Back")
+}
+
+test "Note it keeps a crossing that this tab hadn't seen, and notes nothing for a stale hint" {
+  tab = open_tab("/")
+  for label in ["Hint", "Go on"] { tab.click(label) }
+  (field, left) = each(("crossed", [1, 7, 6]), ("turns", [2, 8, 6]))
+  unseen = `{"sheets":{"spring-1":{"` + field + `":[{"gate":1,"start":2,"hours":2}]}}}`
+  tab.store(:local, "progress", unseen, is_heard: false)
+  tab.click("Note it")
+  expect counts(tab) == left
+}
+
+test "no button moves into Back's place when it goes" {
+  tab = open_tab("/")
+  tab.resize(each(1280, 390), 800)
+  for label in ["Hint", "Go on"] { tab.click(label) }
+  back = tab.bounding_box("Back")
+  tab.click("Back")
+  expect not tab.bounding_boxes(css(".remark button")).any(box => box.overlaps(back))
+}
