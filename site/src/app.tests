@@ -1,5 +1,7 @@
 import test_tabs { BrowserTab, css, open_tab }
-import ./playing { cell, remark }
+import ./checks/lists
+import ./playing { amounts, cell, counts, open_list, remark }
+import ./rules/puzzles { Id, Puzzle }
 import ./scenes { Scene }
 
 with test_tabs
@@ -43,6 +45,66 @@ test "in every size of puzzle, the grid and each tracing sentence fit a laptop" 
 
   tab.hover(css("#gate-{village.farmers.size - 1}-{village.day - 1}"))
   expect_on_laptop(tab, ".line, .legend p")
+}
+
+// Each count and amount is in the window and clear of the cells, the turn's size and the rest, and
+// the list is clear of the whole desk.
+fn expect_clear_notes(tab: BrowserTab) {
+  (desk, list) = (tab.bounding_box(css(".desk")), tab.bounding_box(css(".turn-list")))
+  expect not list.overlaps(desk) and not tab.overflows_horizontally(css("html"))
+  boxes = tab.bounding_boxes(css(".count, .amounts, .sum span, .sum button"))
+  cells = tab.bounding_boxes(css(".hours-grid .gate .cell"))
+  for at, box in boxes {
+    expect not boxes[..at].any(other => other.overlaps(box))
+    expect not cells.any(other => other.overlaps(box))
+    expect box.x + box.width <= desk.x + desk.width
+  }
+}
+
+test "a Valley's grid, tracing sentence and amounts fit a laptop, beside an open list" {
+  set_time_limit(120s)
+
+  // No list is longer than the first of these, and none has more flows than the second.
+  (number, hour, first, last) =
+    each((7, 12, "0, 1, 2, 3 or 6", some("0, 1 or 2")), (16, 6, "0, 1, 2, 3, 4 or 6", none))
+  tab = open_tab("/?canal=valley-{number}")
+  tab.resize(each(1280, 1265), 800)
+  open_list(tab, "Amina")
+  tab.hover(cell("Reach A", hour))
+  shown = amounts(tab)
+  expect shown[0] == first and (last is none or shown[7] == last) and not shown.has("")
+  expect_on_laptop(tab, ".line, .legend p, .amounts, .turn-list")
+  expect_clear_notes(tab)
+}
+
+test "in every size of puzzle and window, the largest amounts are clear of the rest" {
+  set_time_limit(120s)
+  sample = each(scenes.floods)
+  :flood(hour) = sample.1 else panic("these are floods")
+  tab = Scene(sample).open()
+  for width in [1265, 1100, 360] {
+    tab.resize(width, 800)
+    if width == 1265 { open_list(tab, "Amina") }
+    tab.hover(css("#reach-0-{hour}"))
+    expect not amounts(tab).has("")
+    if width == 1265 { expect_on_laptop(tab, ".line, .legend p, .amounts") }
+    expect_clear_notes(tab)
+  }
+}
+
+test "on a phone, each turn of the longest list can be reached and crossed off" {
+  set_time_limit(120s)
+  tab = open_tab("/?canal=valley-7")
+  tab.resize(390, 800)
+  open_list(tab, "Amina")
+  title = tab.bounding_box(css(".turn-list h2"))
+  expect title.y >= 0.0 and title.y + title.height <= 800.0
+  for at, turn in lists.possible(Puzzle(Id { level: :valley, number: 7 }), 0) {
+    tab.click("Cross off {turn.flow} × {turn.hours}h from {turn.start + 6}:00")
+    expect counts(tab)[0] == 43 - at
+  }
+
+  expect counts(tab)[0] == 0 and not tab.overflows_horizontally(css("html"))
 }
 
 test "the longest hint of any Valley doesn't push the grid down a laptop's window" {

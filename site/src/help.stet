@@ -37,15 +37,25 @@ pub view Controls() {
   if @is_open {
     <dialog.Dialog aria-label="How to fill the grid" on.close={@is_open = false}>
       <div class="stack">
-        <h2>"How to fill the grid"</h2>
+        // With the focus on Close, a short window would open this scrolled to its end.
+        <h2 tabindex="-1" autofocus>"How to fill the grid"</h2>
         <p>
           "Drag along a farmer's row, or click a turn's first hour and then its last. Drag a turn's "
           "middle to slide it, or an end to stretch it. The Shut and Open pencils only make notes, and "
           "a right-click always marks an hour as shut."
         </p>
         <p>
+          "Each row counts the farmer's turns that your marks and crossings leave. Gauges and drawn "
+          "turns never shorten that list. Press the count to open it, and then press a start to cross "
+          "it off or bring it back, or its drop to draw it. Point at a reach to see the amounts that "
+          "each farmer could have there."
+        </p>
+        <p>
+          "Hints start from your notes, and Note it crosses off what a hint has ruled out so far."
+        </p>
+        <p>
           "In the grid, the arrow keys move and Enter picks an hour. X and O pencil it in, and Delete "
-          "clears the row's turn."
+          "clears the row's turn. Tab goes to the counts and through a list, and Escape closes it."
         </p>
         <shortcuts.Sheet commands={commands.all}/>
         <button class="primary" on.click={@is_open = false}>"Close"</button>

@@ -32,12 +32,16 @@ pub fn remark(tab: BrowserTab) -> Text { tab.texts(css(".remark p")).join("") }
 
 // Each row's count of turns left, from the top.
 pub fn counts(tab: BrowserTab) -> List<Int> {
-  tab.texts(css(".count")).map(text => text.strip_suffix(" left")?.to_int() else panic("a count reads as a number left"))
+  tab.texts(css(".count"))
+    .map(text => text.strip_suffix(" left")?.to_int() else panic("a count reads as a number left"))
 }
 
 pub fn open_list(tab: BrowserTab, name: Str) { tab.click(css(".count[aria-label^='{name}:']")) }
 
 // What each row shows of the amounts at the reach that's pointed at, from the top.
 pub fn amounts(tab: BrowserTab) -> List<Text> {
-  List.filled_by(tab.count(css(".count")), gate => tab.texts(css(".farmer-{gate} .amounts")).join(""))
+  List.filled_by(
+    tab.count(css(".count")),
+    gate => tab.texts(css(".farmer-{gate} .amounts")).join(""),
+  )
 }

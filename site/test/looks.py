@@ -25,6 +25,18 @@ FLOOD = {
     ]}},
 }
 
+# Amina's mark leaves her no turn. Of Idris's, 8:00 is against a mark, and 9:00 is crossed off.
+NOTES = {
+    "last_opened": "spring-1",
+    "sheets": {"spring-1": {
+        "marks": [
+            {"cell": {"gate": 0, "hour": 5}, "mark": "shut"},
+            {"cell": {"gate": 1, "hour": 2}, "mark": "shut"},
+        ],
+        "crossed": [{"gate": 1, "start": 3, "hours": 2}],
+    }},
+}
+
 
 def cell(reach, hour):
     return f"[aria-label='Reach {reach} at {hour}:00']"
@@ -60,9 +72,9 @@ def expect_readable(page, selector, text):
     """Every stroke of the text stands out from what's behind it, and none is covered."""
     assert page.on(selector, "it.textContent") == text, f"{selector} should say {text}"
     shown = page.pixels(selector)
-    page.on(selector, "it.style = 'color: #f0f; fill: #f0f; z-index: 9'")
+    page.on(selector, "it.style = 'color: #f0f; fill: #f0f; z-index: 9; transition: none'")
     strokes = [at for at, pixel in enumerate(page.pixels(selector)) if pixel == (255, 0, 255)]
-    page.on(selector, "it.style = 'color: transparent; fill: transparent'")
+    page.on(selector, "it.style = 'color: transparent; fill: transparent; transition: none'")
     behind = page.pixels(selector)
     page.on(selector, "it.style = ''")
     assert strokes, f"{selector} isn't drawn"
@@ -155,6 +167,26 @@ def a_spill_shows_on_the_map(page):
             assert all(is_red(*edge) == spills for edge in bank), f"{reach}'s bank at {hour}:00 is {bank}"
 
 
+def an_empty_list_is_a_warning(page):
+    assert share(page, "#count-0", is_red) > 0.6, "a count of 0 should be red"
+    assert share(page, "#count-1", is_red) == 0, "any other count should have no red"
+    expect_readable(page, "#count-0", "0 left")
+
+
+def a_list_needs_no_color(page):
+    page.on("#count-1", "it.click()")
+    page.settle()
+    for standing, start, shape in [
+        ("left", "10:00", ["none", "normal"]),
+        ("crossed", "9:00", ["line-through", "normal"]),
+        ("marked", "8:00", ["none", "italic"]),
+    ]:
+        button = f"li.turn-{standing} .start"
+        found = page.on(button, "['textDecorationLine', 'fontStyle'].map(name => getComputedStyle(it)[name])")
+        assert found == shape, f"a turn that's {standing} is lettered as {found}"
+        expect_readable(page, button, start)
+
+
 CHECKS = [
     (TWO_SPILLS, [
         a_spill_shows_in_the_grid,
@@ -164,6 +196,7 @@ CHECKS = [
         a_dial_shows_whether_it_is_matched,
     ]),
     (FLOOD, [a_gauge_hides_no_flood]),
+    (NOTES, [an_empty_list_is_a_warning, a_list_needs_no_color]),
 ]
 
 with chromium.page() as page:

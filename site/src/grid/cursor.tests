@@ -47,3 +47,11 @@ test "the controls are explained in a dialog" {
   tab.click("Close")
   expect not tab.is_visible("Run or pause the day")
 }
+
+test "the dialog explains the lists, and opens at its top on a phone" {
+  tab = open_tab("/")
+  tab.resize(390, 700)
+  tab.click("Controls")
+  expect tab.has_text(css("dialog"), "Press the count to open it")
+  expect tab.bounding_box(css("dialog h2")).y >= 0.0
+}

@@ -7,7 +7,8 @@ import ./gates { GateRow }
 import ./reaches { ReachRow }
 
 pub view Grid() {
-  live gates_tail = hand.pointed_spot.map(it => "could have in {words.place(it)}") else "flow × hours"
+  live gates_tail =
+    hand.pointed_spot.map(it => "could have in {words.place(it)}") else "flow × hours"
 
   <div
     class="hours-grid"

@@ -20,11 +20,18 @@
 .served { display: flex; flex-wrap: wrap; align-content: center; gap: 2px; padding-left: 0.75rem }
 .served i { width: 10px; height: 10px; border-radius: 50%; background: var(--farmer) }
 
+/* In a narrow cell, a smaller gauge leaves most of a spill's red showing. */
+@container (max-width: 46rem) {
+  .gauge:has(+ .sent) { width: 1.15rem; font-size: 0.75rem }
+}
+
+@container (max-width: 38rem) {
+  :global(.crowded) .clash :is(.load, .sent) { font-size: 0.7rem; letter-spacing: -0.04em }
+}
+
 @container (max-width: 34rem) {
   .which { padding-right: 0.2rem }
   .capacity { min-width: 1.25rem }
-  .gauge:has(+ .sent) { width: 1.15rem; font-size: 0.75rem }
-  :global(.crowded) .clash :is(.load, .sent) { font-size: 0.7rem; letter-spacing: -0.04em }
   .served { gap: 1px; padding-left: 4px }
   .served i { width: 5px; height: 5px }
 }

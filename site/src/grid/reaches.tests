@@ -147,7 +147,9 @@ test "in every size of puzzle and window, each reading and amount is clear of th
   scene = Scene(sample)
   (village, tab) = (scene.puzzle.village, scene.open())
   if sample.1 is :flood(_) { expect tab.count(css(".clash .gauge")) > 0 }
-  for (width, height) in [(1920, 1080), (1280, 800), (1100, 800), (390, 800), (360, 740)] {
+  for (width, height) in [
+    (1920, 1080), (1280, 800), (1100, 800), (1060, 800), (390, 800), (360, 740),
+  ] {
     tab.resize(width, height)
     for reach in 0..village.capacities.size {
       for hour in 0..village.day {

@@ -196,10 +196,11 @@ pub fn Argument.options_after(self, count: Size, village: Village) -> Options {
 // Crosses off the turns that the first so many steps rule out.
 pub fn Argument.note(self, count: Size, edit sheet: Sheet) {
   claim every crossing: Crossing {
-    sheet.crossed.has(crossing) == ((old sheet.crossed).has(crossing)
-      or (crossing.gate < @options.size
-        and @options[crossing.gate].has(crossing.turn)
-        and not @options_after(count, old sheet.village)[crossing.gate].has(crossing.turn)))
+    sheet.crossed.has(crossing)
+      == ((old sheet.crossed).has(crossing)
+        or (crossing.gate < @options.size
+          and @options[crossing.gate].has(crossing.turn)
+          and not @options_after(count, old sheet.village)[crossing.gate].has(crossing.turn)))
   }
 
   claim sheet.schedule == old sheet.schedule and sheet.marks == old sheet.marks
