@@ -56,6 +56,15 @@ pub fn all_clues(village: Village, readings: [Reading]) -> List<Clue> {
 // The different amounts that a farmer could have at a spot.
 pub fn possible_flows(farmer: Farmer, turns: [Turn], spot: Spot) -> List<Int> {
   claim every turn in turns { result.has(farmer.flow_through(turn, spot.reach, spot.hour)) }
+  claim if farmer.route.has(spot.reach) {
+    every flow in result {
+      any turn in turns { flow == farmer.flow_through(turn, spot.reach, spot.hour) }
+    }
+  }
+
+  claim every later in 0..result.size {
+    every earlier in 0..later { result[earlier] != result[later] }
+  }
 
   if not farmer.route.has(spot.reach) { return [0] }
   var flows = List<Int>()

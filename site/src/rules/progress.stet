@@ -2,7 +2,7 @@
 import json { Json }
 import ./puzzles { Id, Level, Number }
 import ./sheets { Cell, Mark, Sheet }
-import ./turns { Hours }
+import ./turns { Hours, Turn }
 import ./villages { Village }
 
 pub data SavedTurn { gate: Size, start: Hours, hours: Hours }
@@ -75,28 +75,47 @@ pub fn Progress.keep(edit self, id: Id, sheet: Sheet, is_solved: Bool) {
   if is_solved { saved.was_solved = true }
 }
 
+fn SavedSheet.has_crossed(self, gate: Size, turn: Turn) -> Bool {
+  @crossed.has(SavedCrossing { gate, start: turn.start, hours: turn.hours })
+}
+
 // What's saved may have been edited by hand, so a turn, a mark or a crossing that doesn't fit this
 // puzzle is left out.
 pub fn Progress.sheet_for(self, id: Id, village: Village) -> Sheet {
   claim result.village == village
+  claim every gate: Size {
+    every turn: Turn {
+      result.is_crossed(gate, turn)
+        == (village.is_possible(gate, turn)
+          and @sheets.get(id.text()) is some(kept)
+          and kept.has_crossed(gate, turn))
+    }
+  }
 
   var sheet = Sheet(village)
   saved = @sheets.get(id.text()) else return sheet
   for turn in saved.turns {
+    invariant sheet.crossed.is_empty()
+
     if turn.gate >= village.farmers.size { continue }
     sheet.open_gate(turn.gate, turn.start, turn.hours) catch _ { continue }
   }
 
   for note in saved.marks {
+    invariant sheet.crossed.is_empty()
+
     if sheet.has_cell(note.cell) { sheet.set_mark(note.cell, note.mark) }
   }
 
   for gate in 0..village.farmers.size {
-    named = village.possible_turns(gate).filter(turn => saved.crossed.has(SavedCrossing {
-      gate,
-      start: turn.start,
-      hours: turn.hours,
-    }))
+    invariant every other: Size {
+      every turn: Turn {
+        sheet.is_crossed(other, turn)
+          == (other < gate and village.is_possible(other, turn) and saved.has_crossed(other, turn))
+      }
+    }
+
+    named = village.possible_turns(gate).filter(turn => saved.has_crossed(gate, turn))
 
     sheet.set_crossed(gate, named, true)
   }

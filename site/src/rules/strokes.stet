@@ -72,7 +72,13 @@ fn between(one: Int, other: Int) -> Span {
 pub fn Stroke.apply(self, edit sheet: Sheet) fails Refusal {
   claim if fails { identical(sheet, old sheet) }
   claim sheet.village == old sheet.village
-  claim if @grip is :pencil(_) { sheet.schedule == old sheet.schedule }
+  claim sheet.crossed == old sheet.crossed
+  claim if @grip is :pencil(_) {
+    sheet.schedule == old sheet.schedule
+  } else {
+    sheet.marks == old sheet.marks
+  }
+
   claim every other, entry in old sheet.schedule {
     other == @gate or sheet.schedule[other] == entry
   }

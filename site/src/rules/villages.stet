@@ -20,7 +20,9 @@ pub data Reading { spot: Spot, flow: Int }
 pub spec fn Village.is_possible(self, gate: Size, turn: Turn) -> Bool {
   gate < @farmers.size
     and turns.is_fair(turn, @farmers[gate], @day)
-    and every reach in @farmers[gate].route { turn.flow <= @capacities[reach] }
+    and every reach in @farmers[gate].route {
+      reach < @capacities.size and turn.flow <= @capacities[reach]
+    }
 }
 
 pub fn Village.allows(self, gate: Size, turn: Turn) -> Bool {
