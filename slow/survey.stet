@@ -1,10 +1,11 @@
-// Sets every puzzle that a link can name, reads the hints that solve it, and looks over its map.
-// That takes too long for the gate, so run it after a change to any of those, or to a new version
-// of Stet:
+// Sets every puzzle that a link can name, reads the hints that solve it from a blank sheet and from
+// one with notes, and looks over its map. That takes too long for the gate, so run it after a
+// change to any of those, or to a new version of Stet:
 //
 //     stet build slow/survey.stet -o tmp/survey && tmp/survey
 import parallel
 import ../site/src/checks/fingerprints { fingerprint }
+import ../site/src/checks/lists
 import ../site/src/checks/reader
 import ../site/src/checks/signs
 import ../site/src/rules/puzzles { Id, Level, Puzzle }
@@ -18,9 +19,11 @@ table published(level: Level) -> Str {
   :valley  => "ec055fc282bd3e61"
 }
 
-fn fault_in(puzzle: Puzzle) -> Text? {
-  reader.follow_hints(puzzle, Sheet(puzzle.village)) catch untrue {
-    return "\"{untrue.text}\" is wrong: {untrue.why}"
+fn fault_in(puzzle: Puzzle, seed: Int) -> Text? {
+  for sheet in [Sheet(puzzle.village), lists.scribbled(puzzle, seed, seed % 2 == 0)] {
+    reader.follow_hints(puzzle, sheet) catch untrue {
+      return "\"{untrue.text}\" is wrong: {untrue.why}"
+    }
   }
 
   signs.collision_in(puzzle)
@@ -36,7 +39,7 @@ fn main() -> u8 {
       faults += 1
     }
 
-    for at, found in parallel.map(all, puzzle => fault_in(puzzle)) {
+    for at, found in parallel.filled_by(all.size, seed => fault_in(all[seed], seed)) {
       fault = found else continue
       Console.print("{level.title} {at + 1}: {fault}")
       faults += 1

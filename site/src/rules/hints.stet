@@ -135,6 +135,8 @@ proof fn answer_fits_its_route(puzzle: Puzzle, gate: Size) {
   turn = puzzle.answer[gate] else return
   prove every leg in 0..route.size { turn.flow <= puzzle.village.capacities[route[leg]] } by {
     spot = Spot { reach: route[leg], hour: turn.start - route.size + leg }
+
+    // That's where the delay puts the first hour's water.
     puzzles.water_takes_an_hour_a_reach(puzzle, puzzle.answer, gate, spot)
 
     // The turn's flow is part of a load that doesn't spill.
