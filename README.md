@@ -14,7 +14,7 @@ only been tried in Chromium.
 ## Playing
 
 - Drag along a farmer's row, or click a turn's first and last hours. Drag a turn to slide it, or one
-  of its ends to stretch it. The ? button lists the keys.
+  of its ends to stretch it. The ? button explains the lists and the keys.
 - Point at any cell to trace its water up or down the canal. The Shut and Open pencils make notes.
 - Each row counts its farmer's turns left. Press the count for their list, where a turn can be
   crossed off, brought back or drawn, and a whole flow crossed off or brought back.
@@ -61,7 +61,8 @@ Spring 216, the narrow reaches settle everything, so there are no gauges, and th
 
 One list is open at a time. A turn that's both crossed off and against a mark shows as crossed off.
 A hint argues from the notes as they were when you asked. You can add to them and keep your place,
-but if you bring back a turn that it had started without, it's put away.
+but if you bring back a turn that it had started without, it's put away. Amounts show only for the
+reach that you point at, and not for one that a hint traces.
 
 ## Limits
 
@@ -78,7 +79,7 @@ but if you bring back a turn that it had started without, it's put away.
 - **Shares.** Every turn on the player's sheet gives exactly that farmer's share, after water can
   arrive and before the day ends. No such turn is refused, and a refusal leaves the sheet as it was.
   A stroke draws the hours that it covers and changes no other farmer's turn. A pencil changes no
-  turn at all, and every mark is on the grid.
+  turn at all, drawing changes no note, and every mark is on the grid.
 - **The canal.** Its branches never run together again, and each farmer's route runs unbroken along
   the map's reaches, from the sluice to a joint beside their field.
 - **The delay.** What a gate takes has spent one hour in each reach of its route, in order, and has
@@ -92,13 +93,22 @@ but if you bring back a turn that it had started without, it's put away.
 - **Parcels.** Each parcel is an hour of its own farmer's turn. At every moment it's placed in the
   reach or ditch that the delay calls for, and the parcels in a reach add up to its load. How far
   along it's drawn is only tested.
-- **Hints.** A turn or a mark that a hint calls wrong is wrong, and a sheet gets a hint exactly when
-  it isn't solved. No step of a hint rules out a turn of the answer, and the turn that it fills in is
-  the answer's.
+- **Lists.** A farmer's list has exactly their possible turns, each once, by flow and then by start.
+  The turns left are exactly those that aren't crossed off and agree with the row's marks. Only a
+  possible turn can be crossed off, and crossing some off or bringing them back changes nothing else.
+- **Amounts.** A farmer has amounts at just the reaches on their route. They're exactly what their
+  drawn turn, or else their turns left, would put there, each once and smallest first.
+- **Hints.** A turn, a mark or a crossing that a hint calls wrong is wrong, and they come in that
+  order, before any argument. A sheet gets a hint exactly when it isn't solved. An argument starts
+  from exactly the drawn turns and the turns left. Whatever the notes say, none of its steps rules
+  out a turn of the answer, and the turn that it fills in is the answer's. Note it crosses off just
+  what the steps so far rule out, and never a turn of the answer. Bring them back restores all of one
+  farmer's turns, and nobody else's. That hints get to the end is only tested.
 - **Links.** The name that a puzzle gets in a link or a saved sheet reads back as the same size and
   number.
 - **Saved work.** Saving a sheet changes no other, and never takes away its tick. Saved text with no
-  damage is read whole. Picking the sound sheets out of damaged text is only tested.
+  damage is read whole. A sheet opens with just those of its saved crossings that are possible turns.
+  Writing a sheet down, and picking the sound ones out of damaged text, are only tested.
 
 These proofs are about the values that site/src/rules works out, and say nothing of a call that
 panics or never ends. They stop short of the page: that it passes the right sheet and hour to the
@@ -117,8 +127,9 @@ The gate tests these on a sample of each size. slow/survey.stet tests them on al
 about eight minutes on four cores.
 
 - Setting a puzzle finishes, and a number gives the puzzle that it always has.
-- Hints lead from a blank sheet to the answer, each settles one turn, and each sentence in them is
-  true. The gate also starts from sheets that are partly filled in.
+- Hints lead to the answer from a blank sheet, and from one with random notes and turns, right or
+  wrong. Each argument settles one turn, each step rules out a turn that was still left, and each
+  sentence is true.
 - There's room for the map's signs. No sign or dial covers another, and no sign lies across a reach.
 
 These are tested only on samples.
@@ -131,20 +142,24 @@ These are tested only on samples.
 - Tracing, the marks that a hint shows, saving, Undo, the clock, the pointer and the keys. That
   includes two tabs at once, one that missed the other's save, damaged sheets, and the remark after
   Start over.
-- That each reading and amount has room of its own in its cell, in windows from 360 to 1920 wide, and
-  that the grid fits a laptop. Both are tried with the largest amounts, in one machine's fonts.
+- The counts, lists and amounts as the page shows them, their buttons and keys, Back, and when a hint
+  is put away.
+- That each reading and amount has room of its own, in windows from 360 to 1920 wide, that the grid
+  fits a laptop beside an open list, and that a list fits a phone. These are tried with the largest
+  amounts and the longest list, in one machine's fonts.
 
-site/test/looks.py opens the built page in Chromium, and reads back the pixels of two sheets, at
+site/test/looks.py opens the built page in Chromium, and reads back the pixels of three sheets, at
 1280 and 390 wide, in light and dark. It checks that a spill is red and readable in the grid and on
-the map, with or without a gauge, and that a gauge's three states look as the key shows them.
+the map, with or without a gauge, and that a gauge's three states look as the key shows them. It
+also checks that "0 left" is red, and that a list's three kinds of turn differ in their lettering.
 Nothing checks other colors, or the scenery.
 
 ## The code
 
 site/src/rules has the rules, with no vars or views. Beside it, game.stet, hand.stet and clock.stet
-hold the state, and grid/, map/ and tutor/ have the grid, the map and the hints. checks/ has the
-models that the tests and the survey share. It's no part of the page, and has to keep its own
-arithmetic, apart from the rules'.
+hold the state, and grid/, list/, map/ and tutor/ have the grid, a farmer's list, the map and the
+hints. checks/ has the models that the tests and the survey share. It's no part of the page, and has
+to keep its own arithmetic, apart from the rules'.
 
 A puzzle is made afresh from its size and number. So a change to the table of sizes, to how random
 numbers are drawn, or to what deduction can work out changes the puzzles behind people's links and
@@ -161,4 +176,7 @@ The page uses Stet's look, icons, dialog, tooltips, shortcuts and undo. It leave
 - Tabs select as the arrow keys pass over them, which would set a new puzzle at each press, so the
   sizes are buttons.
 - Toasts go away by themselves, and a refusal or a hint should stay beside the grid while it applies.
+- A popover or a dialog would cover the page, and close or block it when you go to the grid. A list
+  has to stay open while you mark and point, so it's a panel. Its turns are plain buttons, two to a
+  turn, so it has no use for widgets/list_keys.
 - extra/zoomable isn't needed, since the map is always fitted whole.
