@@ -20,6 +20,9 @@ only been tried in Chromium.
   crossed off, brought back or drawn, and a whole flow crossed off or brought back.
 - Pointing at a reach also shows, in the row of each farmer below it, the amounts that they could
   have there.
+- Fewer rows, the switch above the reaches, folds away the rows of those with no gauge, and a line
+  below the grid says which are folded. The arrow keys pass over them. The switch starts off, and
+  stays as you left it, in every puzzle and tab.
 - Hint points out a mistake, or else talks you through the deduction of one more turn, starting from
   your notes. Back shows the page before, and Note it crosses off what the pages so far rule out.
 - There are four sizes, from three gates to eight, each with puzzles numbered up to 9,999. The
@@ -52,6 +55,9 @@ only been tried in Chromium.
 8. Hints name a wrong turn first, then a wrong mark, then a farmer whose real turn is crossed off.
    Whatever your notes say, a hint never rules out or crosses off a turn of the answer, and following
    hints solves the puzzle.
+9. With Fewer rows on, a reach with no gauge is folded, unless the puzzle has no gauges at all, the
+   hint's page that's up is about that reach, or it spills. With it off, every row shows. Folding
+   changes no sheet, count, amount, hint or win, and Undo and Start over leave the switch alone.
 
 Where the brief is silent, the page decides as follows. Flows and hours are whole numbers. The day
 doesn't wrap round: the sluice opens at 6:00 at the earliest, and every turn ends within the grid.
@@ -63,6 +69,10 @@ One list is open at a time. A turn that's both crossed off and against a mark sh
 A hint argues from the notes as they were when you asked. You can add to them and keep your place,
 but if you bring back a turn that it had started without, it's put away. Amounts show only for the
 reach that you point at, and not for one that a hint traces.
+
+The ticket for Fewer rows doesn't mention spills. But a folded row would hide a clash's red cell,
+against rule 4, so a reach has its row for as long as it spills, even in the middle of a stroke. A
+hint's page is about the reach that it names, so its first page, which names none, unfolds nothing.
 
 ## Limits
 
