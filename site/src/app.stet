@@ -1,6 +1,7 @@
 import widgets/tooltips
 import ./commands
 import ./game
+import ./grid/folding { FoldedLine }
 import ./grid/grid { Grid }
 import ./hand
 import ./help { Controls, Rules }
@@ -35,6 +36,7 @@ view Page() {
         <Toolbar/>
         <Status/>
         <Grid/>
+        <FoldedLine/>
         <Legend/>
       </section>
       if hand.listed is some(gate) {

@@ -45,3 +45,6 @@ pub fn amounts(tab: BrowserTab) -> List<Text> {
     gate => tab.texts(css(".farmer-{gate} .amounts")).join(""),
   )
 }
+
+// The letters of the reaches whose rows show, from the top.
+pub fn reach_rows(tab: BrowserTab) -> Text { tab.texts(css(".which b")).join("") }

@@ -3,6 +3,7 @@ import ../clock
 import ../game
 import ../hand
 import ../words
+import ./folding { FoldSwitch }
 import ./gates { GateRow }
 import ./reaches { ReachRow }
 
@@ -23,14 +24,14 @@ pub view Grid() {
     for gate, farmer in game.village.farmers key gate {
       <GateRow gate={gate} farmer={farmer} turn={hand.sheet.schedule[gate]}/>
     }
-    <Hours title="Reach" measure="holds" tail="leads to"/>
+    <Hours title="Reach" measure="holds" tail="leads to" has_switch/>
     for reach, capacity in game.village.capacities key reach {
-      <ReachRow reach={reach} capacity={capacity}/>
+      if not folding.folded.has(reach) { <ReachRow reach={reach} capacity={capacity}/> }
     }
   </div>
 }
 
-view Hours(title: Str, measure: Str, tail: Str) {
+view Hours(title: Str, measure: Str, tail: Str, has_switch: Bool = false) {
   <div class="line hours" role="row">
     <div class="corner" role="columnheader"><b>{title}</b><small>{measure}</small></div>
     for hour in 0..game.village.day {
@@ -44,5 +45,6 @@ view Hours(title: Str, measure: Str, tail: Str) {
       </div>
     }
     <small class="tail" role="columnheader">{tail}</small>
+    if has_switch { <div class="fold" role="gridcell"><FoldSwitch/></div> }
   </div>
 }
