@@ -1,5 +1,6 @@
 import test_tabs { BrowserTab, css, open_blank_tab, open_tab }
-import ../playing { cell, counts, open_list, pick, reach_rows, remark, row }
+import ../scenes { Scene }
+import ../playing { amounts, cell, counts, open_list, pick, reach_rows, remark, row }
 
 with test_tabs
 
@@ -115,4 +116,96 @@ test "a saved switch that can't be read is off, and it works when the browser wo
   tab.set_storage_full(true)
   tab.click(switch)
   expect_rows(tab, "BCD", "A")
+}
+
+// The page that's then up is about reach C, and the next is about A, which has no gauge.
+fn open_hint_for_idris() -> BrowserTab {
+  tab = open_folded("spring-1")
+  for (name, turn) in [("Amina", "2 × 5h"), ("Leila", "2 × 2h")] {
+    open_list(tab, name)
+    tab.click("Draw {turn} from 9:00")
+  }
+
+  for label in ["Hint", "Go on"] { tab.click(label) }
+  tab
+}
+
+test "a hint's page about a folded reach shows its row, for as long as the page is up" {
+  tab = open_hint_for_idris()
+  expect remark(tab).starts_with("Reach C read 2 at 9:00")
+  expect_rows(tab, "BCD", "A")
+  tab.click("Go on")
+  expect remark(tab).starts_with("Reach A holds 4, and at 7:00 others need at least 4")
+  expect_rows(tab, "ABCD", "")
+  expect tab.count(css("#reach-0-1.traced")) == 1
+  tab.hover(cell("Reach D", 12))
+  expect_rows(tab, "ABCD", "")
+  tab.click("Back")
+  expect_rows(tab, "BCD", "A")
+  for label in ["Go on", "Fill it in"] { tab.click(label) }
+  expect tab.is_visible("Next canal")
+  expect_rows(tab, "BCD", "A")
+}
+
+test "a row that folds while it's pointed at takes its trace and its amounts with it" {
+  tab = open_hint_for_idris()
+  tab.click("Go on")
+  tab.hover(cell("Reach A", 7))
+  expect amounts(tab) == ["2", "0, 1 or 2", "2"]
+  tab.press("escape")
+  expect_rows(tab, "BCD", "A")
+  expect amounts(tab) == ["", "", ""] and tab.count(css(".traced")) == 0
+}
+
+test "a reach has its row while it spills, even before the stroke is finished" {
+  tab = open_folded("spring-1")
+  pick(tab, "Amina", 9, 13)
+  pick(tab, "Leila", 9, 10)
+  expect_rows(tab, "BCD", "A")
+  tab.focus(cell("Idris", 9))
+  for key in ["enter", "right"] { tab.press(key) }
+  expect_rows(tab, "ABCD", "")
+  tab.press("enter")
+  expect remark(tab).starts_with("Reach A spills at 7:00.")
+  expect tab.texts(css(".reach-0 .clash")) == ["6"]
+  tab.click("Undo")
+  expect_rows(tab, "BCD", "A")
+}
+
+test "on any sheet, folding takes away just the quiet rows, and changes nothing else" {
+  set_time_limit(120s)
+  scene = Scene(each(scenes.samples))
+  (village, tab) = (scene.puzzle.village, scene.open())
+  var shown = "", quiet = List<Text>()
+  for reach in 0..village.capacities.size {
+    var is_needed = false
+    for hour in 0..village.day {
+      if scene.gauge(reach, hour) is not none or scene.spills(reach, hour) { is_needed = true }
+    }
+
+    if is_needed { shown.add(scenes.letter(reach)) } else { quiet.push(scenes.letter(reach)) }
+  }
+
+  rest = css(".gate, .clash, .gauge, .sign, .tally, .remark, .numbers")
+  unfolded = tab.texts(rest)
+  tab.click(switch)
+  expect reach_rows(tab) == shown and tab.texts(rest) == unfolded
+  line = tab.texts(css(".folded")).join("").replace(" and ", ", ")
+  expect line == if quiet.is_empty() { "" } else { "Folded: {quiet.join(", ")}" }
+}
+
+test "a hint's words and the amounts are the same with the switch on as off" {
+  set_time_limit(120s)
+  (fewer, plain) = (open_folded("hamlet-5"), open_tab("/?canal=hamlet-5", browser: "another"))
+  expect reach_rows(fewer).size < reach_rows(plain).size
+  for tab in [fewer, plain] { tab.set_frame_rate(1) }
+  while not plain.is_visible("Next canal") {
+    for tab in [fewer, plain] { tab.click(css(".next")) }
+    expect remark(fewer) == remark(plain)
+    expect fewer.count(css(".reach .traced")) == plain.count(css(".reach .traced"))
+    for tab in [fewer, plain] { tab.focus(cell("Reach {reach_rows(fewer)[..1]}", 9)) }
+    expect amounts(fewer) == amounts(plain) and counts(fewer) == counts(plain)
+  }
+
+  expect fewer.is_visible("Next canal")
 }
