@@ -4,19 +4,30 @@ import ../hand
 import ../rules/sheets { Cell, Mark }
 import ../rules/traces { Trace }
 import ../rules/villages { Spot }
+import ./folding
 
 // The gates' rows come first, and then the reaches'.
 var row = 0
 var column = 0
 
-// The cursor may have been left on a larger puzzle.
+// The cursor may have been left on a larger puzzle, or on a row that has since been folded.
 pub live place = place_at(@row, @column)
 
-fn place_at(wanted_row: Int, wanted_hour: Int) -> Trace {
+// If the wanted row doesn't show, this goes on to the next one that does, or else stops at the end.
+fn place_at(wanted_row: Int, wanted_hour: Int, is_upward: Bool = false) -> Trace {
   (gates, reaches) = (game.village.farmers.size, game.village.capacities.size)
+  rows = List
+    .filled_by(gates + reaches, it => it)
+    .filter(it => it < gates or not folding.folded.has(it - gates))
+  found = if is_upward {
+    rows.last_where(it => it <= wanted_row) else rows[0]
+  } else {
+    rows.first_where(it => it >= wanted_row) else rows[rows.size - 1]
+  }
+
   hour = wanted_hour.clamp(0, game.village.day - 1)
-  if wanted_row < gates { return :gate(Cell { gate: max(wanted_row, 0), hour }) }
-  :reach(Spot { reach: min(wanted_row - gates, reaches - 1), hour })
+  if found < gates { return :gate(Cell { gate: found, hour }) }
+  :reach(Spot { reach: found - gates, hour })
 }
 
 pub fn id_of(target: Trace) -> HtmlName {
@@ -53,7 +64,9 @@ pub fn press_key(event: KeyEvent) {
   event.prevent_default()
 }
 
-fn step(down: Int, right: Int) { Window.focus(id_of(place_at(@row + down, @column + right))) }
+fn step(down: Int, right: Int) {
+  Window.focus(id_of(place_at(@row + down, @column + right, is_upward: down < 0)))
+}
 
 fn tap(event: KeyEvent, cell: Cell, mark: Mark?) {
   if event.repeat { return }

@@ -209,3 +209,55 @@ test "a hint's words and the amounts are the same with the switch on as off" {
 
   expect fewer.is_visible("Next canal")
 }
+
+// Presses a key once for each name, and expects to land in that row at 12:00.
+fn expect_moves(tab: BrowserTab, key: Str, names: [Text]) {
+  for name in names {
+    tab.press(key)
+    expect tab.is_focused(cell(name, 12))
+  }
+}
+
+test "the arrows pass over folded rows" {
+  tab = open_folded("valley-7")
+  tab.focus(cell("Tariq", 12))
+  expect_moves(tab, "down", "ABCDFII".chars.list().map(it => "Reach {it}"))
+  expect_moves(tab, "up", ["Reach F", "Reach D"])
+}
+
+test "the arrows cross between the gates and the reaches when the first reach is folded" {
+  tab = open_folded("spring-1")
+  tab.focus(cell("Leila", 12))
+  expect_moves(tab, "down", ["Reach B"])
+  expect_moves(tab, "up", ["Leila", "Idris", "Amina", "Amina"])
+}
+
+test "when the keyboard folds the cursor's row, Tab still gets to a cell" {
+  tab = open_tab("/?canal=valley-7")
+  tab.focus(cell("Reach J", 12))
+  tab.press("shift+tab")
+  tab.press(each("space", "enter"))
+  expect tab.is_focused(switch) and reach_rows(tab) == "ABCDFI"
+  expect_moves(tab, "tab", ["Reach I"])
+  expect_moves(tab, "up", ["Reach F"])
+}
+
+test "when a hint's row folds under the focus, the keys go on from where it was" {
+  (key, name) = each(("up", "Leila"), ("down", "Reach B"), ("tab", "Reach B"))
+  tab = open_hint_for_idris()
+  tab.click("Go on")
+  tab.focus(cell("Leila", 12))
+  expect_moves(tab, "down", ["Reach A"])
+  tab.press("escape")
+  expect_rows(tab, "BCD", "A")
+  expect_moves(tab, key, [name])
+}
+
+test "whatever size the cursor was left on, the grid has one cell for Tab to stop at" {
+  tab = open_folded("valley-7")
+  tab.focus(cell("Reach {each("A", "F", "I")}", 19))
+  for label in ["Next puzzle", "Village", "Hamlet", "Spring"] {
+    tab.click(label)
+    expect tab.count(css(".cell[tabindex='0']")) == 1
+  }
+}

@@ -3,6 +3,7 @@ import ../clock
 import ../game
 import ../hand
 import ../words
+import ./cursor
 import ./folding { FoldSwitch }
 import ./gates { GateRow }
 import ./reaches { ReachRow }
@@ -25,9 +26,12 @@ pub view Grid() {
       <GateRow gate={gate} farmer={farmer} turn={hand.sheet.schedule[gate]}/>
     }
     <Hours title="Reach" measure="holds" tail="leads to" has_switch/>
-    for reach, capacity in game.village.capacities key reach {
-      if not folding.folded.has(reach) { <ReachRow reach={reach} capacity={capacity}/> }
-    }
+    // If the focused row is folded, the focus falls to this group, and the arrows go on from there.
+    <div role="rowgroup" aria-label="Reaches" on.keydown={cursor.press_key(event)}>
+      for reach, capacity in game.village.capacities key reach {
+        if not folding.folded.has(reach) { <ReachRow reach={reach} capacity={capacity}/> }
+      }
+    </div>
   </div>
 }
 

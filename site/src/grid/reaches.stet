@@ -40,7 +40,6 @@ view ReachCell(spot: Spot, capacity: Int) {
     aria-description={describe(@load, capacity, @reading)}
     tabindex={if cursor.place == :reach(spot) { 0 } else { -1 }}
     on.focus={cursor.settle_on(:reach(spot))}
-    on.keydown={cursor.press_key(event)}
     on.pointermove={hand.point_at(:reach(spot))}
     on.click={hand.inspect(spot)}
   >
