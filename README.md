@@ -21,8 +21,8 @@ only been tried in Chromium.
 - Pointing at a reach also shows, in the row of each farmer below it, the amounts that they could
   have there.
 - Fewer rows, the switch above the reaches, folds away the rows of those with no gauge, and a line
-  below the grid says which are folded. The arrow keys pass over them. The switch starts off, and
-  stays as you left it, in every puzzle and tab.
+  says which are folded. The arrow keys pass over them. The switch starts off, and stays as you left
+  it, in every puzzle and tab.
 - Hint points out a mistake, or else talks you through the deduction of one more turn, starting from
   your notes. Back shows the page before, and Note it crosses off what the pages so far rule out.
 - There are four sizes, from three gates to eight, each with puzzles numbered up to 9,999. The

@@ -1,7 +1,6 @@
 import widgets/tooltips
 import ./commands
 import ./game
-import ./grid/folding { FoldedLine }
 import ./grid/grid { Grid }
 import ./hand
 import ./help { Controls, Rules }
@@ -36,7 +35,6 @@ view Page() {
         <Toolbar/>
         <Status/>
         <Grid/>
-        <FoldedLine/>
         <Legend/>
       </section>
       if hand.listed is some(gate) {

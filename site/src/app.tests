@@ -1,6 +1,6 @@
-import test_tabs { BrowserTab, css, open_tab }
+import test_tabs { BrowserTab, css, open_blank_tab, open_tab }
 import ./checks/lists
-import ./playing { amounts, cell, counts, open_list, remark }
+import ./playing { amounts, cell, counts, open_list, reach_rows, remark }
 import ./rules/puzzles { Id, Puzzle }
 import ./scenes { Scene }
 
@@ -90,6 +90,55 @@ test "in every size of puzzle and window, the largest amounts are clear of the r
     if width == 1265 { expect_on_laptop(tab, ".line, .legend p, .amounts") }
     expect_clear_notes(tab)
   }
+}
+
+test "with the switch off or on, a Valley fits a laptop beside an open list" {
+  set_time_limit(120s)
+  tab = open_tab("/?canal=valley-7")
+  tab.resize(each(1280, 1265), 800)
+  open_list(tab, "Amina")
+  for is_on in [false, true] {
+    if is_on { tab.click("Fewer rows") }
+    tab.hover(cell("Reach A", 12))
+    expect tab.count(css(".amounts")) == 8 and tab.is_visible("Folded: E, G, H and J") == is_on
+    expect_on_laptop(tab, ".fold, .folded, .line, .legend p, .amounts")
+    expect_clear_notes(tab)
+  }
+}
+
+// So whatever fits with every row also fits with any of them folded.
+test "in every size and window, the switch has room, and its line takes less than one row" {
+  set_time_limit(120s)
+  tab = open_tab("/?canal={each("spring-1", "hamlet-5", "village-2", "valley-301")}")
+  for width in [1265, 1000, 600, 360] {
+    tab.resize(width, 800)
+    (rows, height) = (reach_rows(tab).size, tab.bounding_box(css(".desk")).height)
+    row_height = tab.bounding_box(css(".reach-0")).height
+    tab.click("Fewer rows")
+    freed = F64(rows - reach_rows(tab).size) * row_height
+    expect freed > 0.0 and tab.bounding_box(css(".desk")).height < height - freed + row_height
+
+    (switch, heading) = (tab.bounding_box(css(".fold")), tab.bounding_box(css(".hours:has(.fold)")))
+    expect switch.x + switch.width <= heading.x + heading.width + 0.5
+    expect not tab.bounding_boxes(css(".hour, .cell, .count, .tail")).any(it => it.overlaps(switch))
+    line = tab.bounding_box(css(".folded"))
+    expect not tab.bounding_boxes(css(".fold label, .cell, .legend")).any(it => it.overlaps(line))
+    tab.click("Fewer rows")
+  }
+}
+
+test "on a phone, a tap folds the rows, and the line can be read whole" {
+  tab = open_blank_tab()
+  tab.add_touch_screen()
+  tab.resize(390, 800)
+  tab.visit("/?canal=valley-8")
+  tab.tap("Fewer rows")
+  expect tab.is_checked("Fewer rows") and tab.is_visible("Folded: C, D, F, G, H, I and J")
+  line = tab.bounding_box(css(".folded"))
+  expect line.x >= 0.0 and line.x + line.width <= 390.0
+  expect line.y >= 0.0 and line.y + line.height <= 800.0
+  expect not tab.overflows_horizontally(css(".folded"))
+  expect not tab.overflows_horizontally(css("html"))
 }
 
 test "on a phone, each turn of the longest list can be reached and crossed off" {

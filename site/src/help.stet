@@ -54,6 +54,11 @@ pub view Controls() {
           "Hints start from your notes, and Note it crosses off what a hint has ruled out so far."
         </p>
         <p>
+          "Fewer rows folds away the reaches that have no gauge, and a short line names them. "
+          "A folded row comes back while a hint is about it, or while it spills. In a puzzle with no "
+          "gauges, nothing is folded."
+        </p>
+        <p>
           "In the grid, the arrow keys move and Enter picks an hour. X and O pencil it in, and Delete "
           "clears the row's turn. Tab goes to the counts and through a list, and Escape closes it."
         </p>

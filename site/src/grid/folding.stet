@@ -25,20 +25,19 @@ task stop_pointing {
 }
 
 pub view FoldSwitch() {
-  <label>
-    <input
-      type="checkbox"
-      role="switch"
-      checked={@fewer_rows.value}
-      on.change={@fewer_rows.set(checked)}
-      on.keydown.enter={if not event.repeat { @fewer_rows.set(not @fewer_rows.value) }}
-    />
-    "Fewer rows"
-  </label>
-}
-
-pub view FoldedLine() {
-  if not @folded.is_empty() {
-    <p class="folded">"Folded: {words.listed(@folded.map(words.letter), "and")}"</p>
-  }
+  <div class="fold" role="gridcell">
+    <label>
+      <input
+        type="checkbox"
+        role="switch"
+        checked={@fewer_rows.value}
+        on.change={@fewer_rows.set(checked)}
+        on.keydown.enter={if not event.repeat { @fewer_rows.set(not @fewer_rows.value) }}
+      />
+      "Fewer rows"
+    </label>
+    if not @folded.is_empty() {
+      <p class="folded">"Folded: {words.listed(@folded.map(words.letter), "and")}"</p>
+    }
+  </div>
 }

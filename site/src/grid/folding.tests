@@ -261,3 +261,9 @@ test "whatever size the cursor was left on, the grid has one cell for Tab to sto
     expect tab.count(css(".cell[tabindex='0']")) == 1
   }
 }
+
+test "the ? button explains the switch" {
+  tab = open_tab("/")
+  tab.click("Controls")
+  expect tab.has_text(css("dialog"), "Fewer rows folds away the reaches that have no gauge")
+}

@@ -24,12 +24,8 @@
 .hour { border-radius: 6px 6px 0 0; font-weight: 600; text-align: center; cursor: pointer }
 .hour.now { background: var(--water); color: var(--foreground) }
 small { color: inherit; font-size: 0.7rem; font-weight: 400 }
-.tail { padding-left: 0.75rem }
-.hours:first-child .tail { text-align: end; white-space: nowrap }
-
-/* The switch shares the heading's last column, since a laptop has no room for another line. */
-.tail, .fold { grid-area: 1 / -2 }
-.fold { align-self: center; justify-self: end }
+.tail { grid-area: 1 / -2; justify-self: start; padding-left: 0.75rem }
+.hours:first-child .tail { justify-self: stretch; text-align: end; white-space: nowrap }
 
 .hours-grid :global(.traced::after) {
   content: "";
@@ -52,6 +48,4 @@ small { color: inherit; font-size: 0.7rem; font-weight: 400 }
 @container (max-width: 34rem) {
   .hours-grid { --head-width: 4.3rem; --tail-width: 1.4rem; --gate-height: 2.4rem; --reach-height: 2.3rem; font-size: 0.8rem }
   .tail, .corner small { display: none }
-  .hours-grid .hours:has(.fold) { grid-template-rows: auto auto; margin-top: 0 }
-  .fold { grid-area: 1 / 1 / auto / -1 }
 }

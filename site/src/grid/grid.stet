@@ -29,7 +29,7 @@ pub view Grid() {
     // If the focused row is folded, the focus falls to this group, and the arrows go on from there.
     <div role="rowgroup" aria-label="Reaches" on.keydown={cursor.press_key(event)}>
       for reach, capacity in game.village.capacities key reach {
-        if not folding.folded.has(reach) { <ReachRow reach={reach} capacity={capacity}/> }
+        if not folding.folded.has(Size(reach)) { <ReachRow reach={reach} capacity={capacity}/> }
       }
     </div>
   </div>
@@ -49,6 +49,6 @@ view Hours(title: Str, measure: Str, tail: Str, has_switch: Bool = false) {
       </div>
     }
     <small class="tail" role="columnheader">{tail}</small>
-    if has_switch { <div class="fold" role="gridcell"><FoldSwitch/></div> }
+    if has_switch { <FoldSwitch/> }
   </div>
 }
