@@ -114,6 +114,10 @@ hint's page is about the reach that it names, so its first page, which names non
   out a turn of the answer, and the turn that it fills in is the answer's. Note it crosses off just
   what the steps so far rule out, and never a turn of the answer. Bring them back restores all of one
   farmer's turns, and nobody else's. That hints get to the end is only tested.
+- **Folding.** The reaches that the switch folds are exactly those that rule 9 gives, each once and
+  in order. None has a gauge or a spill, so a full schedule that doesn't win always has a fault in a
+  row that shows. Finding the reach that a hint's page is about, and that the switch changes nothing
+  else, are only tested.
 - **Links.** The name that a puzzle gets in a link or a saved sheet reads back as the same size and
   number.
 - **Saved work.** Saving a sheet changes no other, and never takes away its tick. Saved text with no
@@ -154,9 +158,10 @@ These are tested only on samples.
   Start over.
 - The counts, lists and amounts as the page shows them, their buttons and keys, Back, and when a hint
   is put away.
+- The Fewer rows switch, its line, how it's saved and shared, and the keys when rows are folded.
 - That each reading and amount has room of its own, in windows from 360 to 1920 wide, that the grid
-  fits a laptop beside an open list, and that a list fits a phone. These are tried with the largest
-  amounts and the longest list, in one machine's fonts.
+  fits a laptop beside an open list, folded or not, and that a list and the switch fit a phone. These
+  are tried with the largest amounts and the longest list, in one machine's fonts.
 
 site/test/looks.py opens the built page in Chromium, and reads back the pixels of three sheets, at
 1280 and 390 wide, in light and dark. It checks that a spill is red and readable in the grid and on
@@ -168,8 +173,9 @@ Nothing checks other colors, or the scenery.
 
 site/src/rules has the rules, with no vars or views. Beside it, game.stet, hand.stet and clock.stet
 hold the state, and grid/, list/, map/ and tutor/ have the grid, a farmer's list, the map and the
-hints. checks/ has the models that the tests and the survey share. It's no part of the page, and has
-to keep its own arithmetic, apart from the rules'.
+hints. grid/folding.stet keeps the switch under "fewer_rows", apart from "progress". checks/ has the
+models that the tests and the survey share. It's no part of the page, and has to keep its own
+arithmetic, apart from the rules'.
 
 A puzzle is made afresh from its size and number. So a change to the table of sizes, to how random
 numbers are drawn, or to what deduction can work out changes the puzzles behind people's links and
