@@ -27,6 +27,9 @@ small { color: inherit; font-size: 0.7rem; font-weight: 400 }
 .tail { grid-area: 1 / -2; justify-self: start; padding-left: 0.75rem }
 .hours:first-child .tail { justify-self: stretch; text-align: end; white-space: nowrap }
 
+/* The look gives no ring to a group, and this one has the focus once the focused row is folded. */
+[role="rowgroup"]:focus-visible { outline: 2px solid var(--ring) }
+
 .hours-grid :global(.traced::after) {
   content: "";
   position: absolute;
