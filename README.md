@@ -86,16 +86,18 @@ hint's page is about the reach that it names, so its first page, which names non
 
 ## What's proved
 
-- **Shares.** Every turn on the player's sheet gives exactly that farmer's share, after water can
-  arrive and before the day ends. No such turn is refused, and a refusal leaves the sheet as it was.
-  A stroke draws the hours that it covers and changes no other farmer's turn. A pencil changes no
-  turn at all, drawing changes no note, and every mark is on the grid.
+- **Shares.** Every turn on your sheet gives exactly that farmer's share, after water can arrive and
+  before the day ends. No such turn is refused, and a refusal leaves the sheet as it was.
+- **Drawing.** A turn that you draw or stretch runs between the two hours that you pick, if water can
+  get there by then. One that you slide keeps its length. Drawing changes no note, and no other
+  farmer's turn. A pencil changes no turn, and every mark is on the grid. Whether a drag slides or
+  stretches, where a slid turn lands, and which cells a pencil marks are only tested.
 - **The canal.** Its branches never run together again, and each farmer's route runs unbroken along
   the map's reaches, from the sluice to a joint beside their field.
 - **The delay.** What a gate takes has spent one hour in each reach of its route, in order, and has
   been in no other. A reach's load is the sum of that water over all the gates.
 - **Clashes.** The list of clashes has exactly the reaches and hours whose load is over capacity,
-  each once and earliest first. No water is in the canal outside the hours that it covers.
+  each once and earliest first. The canal is dry before and after the day, so none is missed there.
 - **Winning.** A schedule counts as solved exactly when everyone has their share, no reach is over
   its capacity, and every reading is matched.
 - **One answer.** Deduction never strikes out a turn that belongs to a solution, so no schedule but a
@@ -108,21 +110,23 @@ hint's page is about the reach that it names, so its first page, which names non
   possible turn can be crossed off, and crossing some off or bringing them back changes nothing else.
 - **Amounts.** A farmer has amounts at just the reaches on their route. They're exactly what their
   drawn turn, or else their turns left, would put there, each once and smallest first.
-- **Hints.** A turn, a mark or a crossing that a hint calls wrong is wrong, and they come in that
-  order, before any argument. A sheet gets a hint exactly when it isn't solved. An argument starts
-  from exactly the drawn turns and the turns left. Whatever the notes say, none of its steps rules
-  out a turn of the answer, and the turn that it fills in is the answer's. Note it crosses off just
-  what the steps so far rule out, and never a turn of the answer. Bring them back restores all of one
-  farmer's turns, and nobody else's. That hints get to the end is only tested.
-- **Folding.** The reaches that the switch folds are exactly those that rule 9 gives, each once and
-  in order. None has a gauge or a spill, so a full schedule that doesn't win always has a fault in a
-  row that shows. Finding the reach that a hint's page is about, and that the switch changes nothing
-  else, are only tested.
+- **Hints.** A sheet gets a hint exactly when it isn't solved. Mistakes come first, in rule 8's
+  order, and whatever a hint calls wrong is wrong. With no mistake, a hint reasons from exactly your
+  drawn turns and the turns left. It never rules out a turn of the answer, and the turn that it fills
+  in is the answer's. That it uses only clues that you can see, and that hints get to the end, are
+  only tested.
+- **A hint's buttons.** "Note it" crosses off just what the pages so far rule out, and never a turn
+  of the answer. "Bring them back" clears all of one farmer's crossings, and nobody else's.
+- **Folding.** With Fewer rows on, the folded reaches are exactly those that rule 9 gives, each once
+  and in order. None has a gauge or a spill, so a full schedule that doesn't win always has a fault
+  in a row that shows. Finding the reach that a hint's page is about, and that the switch changes
+  nothing else, are only tested.
 - **Links.** The name that a puzzle gets in a link or a saved sheet reads back as the same size and
   number.
-- **Saved work.** Saving a sheet changes no other, and never takes away its tick. Saved text with no
-  damage is read whole. A sheet opens with just those of its saved crossings that are possible turns.
-  Writing a sheet down, and picking the sound ones out of damaged text, are only tested.
+- **Saved work.** Saving a sheet changes no other, and never takes away its tick. If the saved text
+  has no damage, no sheet in it is left out. A sheet opens with just those of its saved crossings
+  that are possible turns. That your turns, marks and crossings come back as you left them is only
+  tested, and so is picking the sound sheets out of damaged text.
 
 These proofs are about the values that site/src/rules works out, and say nothing of a call that
 panics or never ends. They stop short of the page: that it passes the right sheet and hour to the
