@@ -1,5 +1,78 @@
 # Reviews
 
+## 2027-01-09, at ca30688
+
+A second look at the same code, where the review below didn't go. Its two bugs haven't been mended.
+I found four more, all small and all in the layout or the colors, and no wrong answer or panic.
+
+### Bugs
+
+**1. On a tablet, a tap in one farmer's row can clear the next farmer's turn.**
+
+- Input: on a touch screen 1280 by 800, open Valley 7. Draw Amina's and Idris's turns from 10:00 to
+  11:00. Tap 9 pixels below the middle of Amina's ✕, which is still inside her row.
+- Right: Amina's turn is cleared, as it is by a mouse's click on the same point.
+- Seen: Idris's turn is cleared, and Amina keeps hers. That happens from 8 pixels below the middle,
+  and at 1366 by 768 too. Undo brings his turn back, if you notice.
+
+**2. In a high-contrast theme, the grid has no cells, and a gauge doesn't show whether it's matched.**
+
+- Input: turn on forced colors, as Windows' contrast themes do. I used Chromium's emulation. Open
+  Village 3, and draw Amina at 12:00, Omar from 13:00 to 14:00 and Zahra from 10:00 to 11:00.
+- Right: you can see the cells that you're to draw in, and tell a gauge's three states apart, as
+  README.md and the ticket at 2d786d3 say. Neither mentions such themes.
+- Seen: there are no lines or hatching, just numbers on white. B at 7:00, which is matched, and B at
+  12:00, which is sent nothing, are the same bold 3. Only that boldness tells a reading from an amount
+  sent. The key shows the same 3 three times. A spill does keep its "!".
+
+**3. On a tablet, a Valley's tracing sentence doesn't fit 1280 by 800.**
+
+- Input: the ticket's case 6 on a touch screen, with the switch off. That is, open Valley 7 at 1280 by
+  800, open Amina's list, and tap A at 12:00.
+- Right: the whole sentence can be read without scrolling, as that case and README.md say.
+- Seen: it ends at 808, so the window's edge cuts through its second line. With a hundred of each size
+  solved, the header wraps, and the sentence and most of J's row are below the edge.
+
+**4. At a few widths, the grid slides between a turn's two clicks, even with Fewer rows off.**
+
+- Input: in a window 528 by 900, open Valley 7, and scroll until the toolbar is at the top. Click Omar's
+  cell at 14:00 twice, which makes four spills. Click his cell at 12:00, move the mouse straight right
+  to 15:00, and click.
+- Right: Omar has 3 × 4h from 12:00, as he does at 540 wide.
+- Seen: the tally changes lines as the spills come and go, and the grid jumps 26 pixels. The second
+  click misses his row, and he keeps 12 × 1h. For this tally, the grid jumps at 526 to 529 wide, and
+  on a touch screen at 320, 594 to 597, 648 to 652 and 1096 to 1103.
+
+### For the owner to decide
+
+- A size's button opens its first unsolved puzzle, and not the one that you left. Make a mark in
+  Valley 300, press Spring and then Valley, and you're at Valley 1. The sheet is kept, but only the
+  address or 299 presses of Next will get you back, and nothing says which number it was.
+- On a touch screen, you trace a farmer's cell by tapping it, which also begins a turn. So tracing
+  Idris's 8:00 and then his 9:00 on Spring 1 replaces the turn that he had.
+- To a screen reader, the hours before water can arrive are like any others, a mark under a turn
+  isn't described, and the sizes' buttons leave out how many are solved.
+- With the browser's text set to 24 pixels, a phone 390 wide scrolls sideways. At 20 it fits.
+
+### What I tried
+
+All but the survey was on the built page, in Chromium.
+
+- For 200 random puzzles, 50 of each size, I read the shares, routes, capacities and gauges off the
+  page, and searched every schedule with a separate program. Each had one answer, and hints got to it.
+- At each hour of those answers, no sign or dial was cut off or covered a farmer's name, no dial touched
+  another reach's sign, and no parcel hid a number. Eight parcels that set out together do cover each
+  other. Valley 7's stacked signs, H and I, can be told apart by their posts.
+- slow/survey.stet, which found no fault in the 39,996 puzzles.
+- Whether a remark, a hint or the tally moves the grid, at 41 widths from 320 to 1920, and whether one
+  control covers another, with a mouse and by touch. Also a phone on its side, and dark mode.
+- A drag that's let go outside the grid, or ended by Escape or a scroll, the mouse's other buttons, a
+  pencil or a hint between two clicks, keys behind the dialog, Enter held on Hint, and puzzle 9,999.
+- Storage that's blocked, which the page reports, and 3,000 saved sheets of 4.4 MB in all, where a mark
+  took 0.2 s.
+
+I didn't try another browser or a real tablet. I read the accessibility tree, but ran no screen reader.
+
 ## 2027-01-09, at 29b8eb4
 
 Two bugs, both in the layout of narrow windows. I found no wrong answer, no panic, and no lost work
