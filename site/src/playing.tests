@@ -5,7 +5,32 @@
 //                       └─D(2)─ Leila, 4
 //
 // B read 0 at 7:00, D read 2 at 8:00, and C read 2 at 9:00.
-import test_tabs { BrowserTab, css }
+import test_tabs { BoundingBox, BrowserTab, css, open_blank_tab }
+
+pub type Pointer = mouse | finger
+
+// A tab with no page in it yet.
+pub fn open_window(pointer: Pointer, width: Int, height: Int) -> BrowserTab {
+  tab = open_blank_tab()
+  if pointer == :finger { tab.add_touch_screen() }
+  tab.resize(width, height)
+  tab
+}
+
+pub fn middle(box: BoundingBox) -> (F64, F64) { (box.x + box.width / 2.0, box.y + box.height / 2.0) }
+
+// Presses a point of the window, whatever is there by now.
+pub fn press_at(tab: BrowserTab, pointer: Pointer, x: F64, y: F64) {
+  page = tab.bounding_box(css(".page"))
+  if pointer == :finger {
+    tab.finger_down(css(".page"), x - page.x, y - page.y)
+    tab.finger_up()
+  } else {
+    tab.point_at(css(".page"), x - page.x, y - page.y)
+    tab.pointer_down()
+    tab.pointer_up()
+  }
+}
 
 pub fn cell(name: Str, hour: Int) -> Text { css("[aria-label='{name} at {hour}:00']") }
 

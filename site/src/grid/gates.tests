@@ -2,7 +2,7 @@ import json
 import test_tabs { css, open_blank_tab, open_tab }
 import ../checks/lists
 import ../checks/waterworks
-import ../playing { amounts, cell, counts, open_list, pick }
+import ../playing { amounts, cell, counts, middle, open_list, open_window, pick, press_at, row }
 import ../rules/progress { Progress }
 import ../rules/puzzles { Id, Level, Puzzle }
 import ../scenes { Scene, letter }
@@ -83,4 +83,32 @@ test "whatever is on the sheet, every count and amount is the model's" {
       }
     }
   }
+}
+
+test "on a tablet, a tap that's high or low on a ✕ clears that farmer's turn" {
+  set_time_limit(120s)
+  tab = open_window(:finger, 1280, 800)
+  tab.visit("/?canal=valley-7")
+  for name in ["Amina", "Idris"] {
+    for hour in [10, 11] { tab.tap(cell(name, hour)) }
+  }
+
+  for (name, below, kept) in [
+    ("Amina", 9.0, "2 × 2h"), ("Amina", 12.0, "2 × 2h"), ("Idris", -9.0, "3 × 2h"),
+  ] {
+    expect tab.texts(css(".sum span")) == ["3 × 2h", "2 × 2h"]
+    (x, y) = middle(tab.bounding_box("Clear {name}'s turn"))
+    press_at(tab, :finger, x, y + below)
+    expect tab.texts(css(".sum span")) == [kept]
+    tab.tap("Undo")
+  }
+}
+
+test "a tap in a row that has no ✕ doesn't go to the next row's" {
+  tab = open_window(:finger, 1280, 800)
+  tab.visit("/?canal=valley-7")
+  pick(tab, "Idris", 10, 11)
+  (x, y) = middle(tab.bounding_box("Clear Idris's turn"))
+  press_at(tab, :finger, x, y - 21.0)
+  expect row(tab, 1) == "....22........"
 }
