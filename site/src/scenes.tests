@@ -55,7 +55,9 @@ fn planned(plan: Plan, puzzle: Puzzle, gate: Size) -> Turn? {
 }
 
 // Opens the puzzle with the schedule already on its sheet.
-pub fn Scene.open(self) -> BrowserTab {
+pub fn Scene.open(self) -> BrowserTab { @open_in(open_blank_tab()) }
+
+pub fn Scene.open_in(self, tab: BrowserTab) -> BrowserTab {
   var turns = List<Text>()
   for gate, entry in @schedule {
     turn = entry else continue
@@ -64,7 +66,6 @@ pub fn Scene.open(self) -> BrowserTab {
     )
   }
 
-  tab = open_blank_tab()
   tab.store(
     :local,
     "progress",
