@@ -1,5 +1,6 @@
 // The rows that the player fills in, one for each gate.
 import icons { Icon }
+import page
 import ../game
 import ../hand
 import ../list/turn_list
@@ -15,11 +16,14 @@ import ./cursor
 // The pointer that made the latest press.
 var pressed_by = 0
 
+// The gate whose row the latest press was really in.
+var pressed_row: Size? = none
+
 pub view GateRow(gate: Size, farmer: Farmer, turn: Turn?) {
   live stroke = if hand.stroke?.gate == gate { hand.stroke } else { none }
   live left = notes.turns_left(hand.sheet, gate).size
 
-  <div class="line gate farmer-{gate}" role="row">
+  <div class="line gate farmer-{gate}" role="row" on.pointerdown={press_row(event, gate)}>
     <div class="who" role="rowheader">
       <span class="name">
         {farmer.name}<small>{farmer.route.map(words.letter).join("›")}</small>
@@ -48,7 +52,7 @@ pub view GateRow(gate: Size, farmer: Farmer, turn: Turn?) {
         <button
           class="ghost icon small"
           aria-label="Clear {farmer.name}'s turn"
-          on.click={hand.shut_gate(gate)}
+          on.click={clear_turn(event, gate)}
         >
           <Icon name={icons.x}/>
         </button>
@@ -115,9 +119,35 @@ fn is_stray(event: PointerEvent) -> Bool {
   hand.stroke is some(stroke) and stroke.stage != :waiting and event.id != @pressed_by
 }
 
+// The browser gives a finger's press to the nearest control, even one in the next farmer's row.
+fn is_beside(event: PointerEvent) -> Bool { event.touch and not (0.0 <= event.y < event.height) }
+
+fn press_row(event: PointerEvent, gate: Size) {
+  @pressed_row = if is_beside(event) { gate_level_with(event.client_y) } else { gate }
+
+  // Otherwise a cell would take the focus, and that moves the end of a half-picked turn.
+  if is_beside(event) { event.prevent_default() }
+}
+
+fn gate_level_with(y: F64) -> Size? {
+  for gate in 0..game.village.farmers.size {
+    if page.rect(".farmer-{gate} .sum") is some(box) and box.y <= y < box.y + box.height {
+      return gate
+    }
+  }
+
+  none
+}
+
+// A click is moved onto its button, so only its press says whose row it was in. A key has no press.
+fn clear_turn(click: PointerEvent, gate: Size) {
+  meant: Size? = if click.click_count == 0 { gate } else { @pressed_row }
+  hand.shut_gate(meant else return)
+}
+
 // The mouse's second button marks hours as shut, whichever tool is chosen.
 fn press(event: PointerEvent, cell: Cell) {
-  if is_stray(event) { return }
+  if is_stray(event) or is_beside(event) { return }
   @pressed_by = event.id
   match event.button {
     0 => hand.press(cell, cells_across(event), hand.pencil)
