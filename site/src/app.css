@@ -1,4 +1,4 @@
-.page { max-width: 92rem; min-height: 100dvh; margin: auto; padding: 0.9rem 1.5rem }
+.page { max-width: 92rem; margin: auto; padding: 0.9rem 1.5rem }
 
 header { display: flex; flex-wrap: wrap; align-items: center; gap: 0.5rem 1rem; margin-bottom: 0.8rem }
 hgroup { margin-right: auto }
@@ -24,6 +24,9 @@ main.short:has(.listed) { grid-template-areas: "list desk" "map desk" "map guide
 .guide { grid-area: guide }
 .listed { grid-area: list }
 .desk { grid-area: desk; container-type: inline-size; padding: 0.75rem 1rem }
+
+/* The browser would scroll to keep the topmost words still, and so move the rows when those change. */
+.desk > :global(*) { overflow-anchor: none }
 
 /* A tall grid is closed up to fit a laptop's 800 pixels, with three lines of remark above it and two
    of tracing below. These heights are kept together because they have to add up. */

@@ -10,10 +10,15 @@ import ./map/canal_map { CanalMap }
 import ./map/timeline { Timeline }
 import ./picker { Picker }
 import ./status { Status }
+import ./steady
 import ./toolbar { Toolbar }
 
 view Page() {
-  <div class="page" on.keydown={commands.press_key(event)}>
+  <div
+    class="page"
+    style.min-height="max(100dvh, {steady.foot}px)"
+    on.keydown={commands.press_key(event)}
+  >
     <header>
       <hgroup>
         <h1>"Turns at the Sluice"</h1>
@@ -38,7 +43,9 @@ view Page() {
         <Legend/>
       </section>
       if hand.listed is some(gate) {
-        <div class="panel listed"><TurnList key={gate} gate={gate}/></div>
+        <div class="panel listed" style.margin-top="{steady.list_gap}px">
+          <TurnList key={gate} gate={gate}/>
+        </div>
       }
       <div class="guide"><Rules/></div>
     </main>

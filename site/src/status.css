@@ -29,6 +29,6 @@ p { flex: 1; margin: 0; font-size: 0.95rem; line-height: 1.35 }
 @container (max-width: 34rem) {
   .remark { flex-wrap: wrap; align-content: space-between; justify-content: end; gap: 0; min-height: 8.5rem; padding: 0.5rem 0.6rem }
   p { flex-basis: 100% }
-  .asides { display: flex; gap: 0.4rem; margin-inline: 0.4rem }
+  .asides { display: flex; gap: 0.4rem; margin-inline: 0.2rem }
   .asides button { height: auto; min-height: 2.25rem; padding: 0 0.75rem }
 }

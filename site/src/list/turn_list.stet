@@ -4,6 +4,7 @@ import ../game
 import ../hand
 import ../rules/notes { Standing }
 import ../rules/turns { Turn }
+import ../steady
 import ../words
 
 const list_id = "turn-list"
@@ -21,6 +22,23 @@ fn close(gate: Size) {
   Window.focus(count_id(gate))
 }
 
+// A press takes the focus from the grid, which ends its trace and so changes the sentence above the
+// list. If that moved the list, the press's own click would miss.
+fn end_trace() {
+  steady.hold_list()
+  hand.point_at(none)
+}
+
+fn draw(gate: Size, turn: Turn) {
+  steady.hold_list()
+  hand.draw(gate, turn)
+}
+
+fn set_crossed(gate: Size, turns: [Turn], is_crossed: Bool) {
+  steady.hold_list()
+  hand.set_crossed(gate, turns, is_crossed)
+}
+
 pub view TurnList(gate: Size) {
   live name = game.village.farmers[gate].name
   live possible = game.village.possible_turns(gate)
@@ -30,6 +48,7 @@ pub view TurnList(gate: Size) {
     class="turn-list farmer-{gate}"
     aria-label="{@name}'s possible turns"
     tabindex="-1"
+    on.mousedown={end_trace()}
     on.keydown.escape={
       event.stop_propagation()
       close(gate)
@@ -63,7 +82,7 @@ view Flow(gate: Size, turns: List<Turn>) {
       <button
         class="link"
         aria-label="{deed(@is_crossed)} all {@shape}"
-        on.click={hand.set_crossed(gate, turns, not @is_crossed)}
+        on.click={set_crossed(gate, turns, not @is_crossed)}
       >
         "{deed(@is_crossed)} all"
       </button>
@@ -84,7 +103,7 @@ view Entry(gate: Size, turn: Turn) {
       class="plain start"
       aria-label="{deed(@standing == :crossed)} {@name}"
       aria-description={described(@standing)}
-      on.click={hand.set_crossed(gate, [turn], @standing != :crossed)}
+      on.click={set_crossed(gate, [turn], @standing != :crossed)}
     >
       {words.time(turn.start)}
     </button>
@@ -92,7 +111,7 @@ view Entry(gate: Size, turn: Turn) {
       class="plain draw"
       aria-label="Draw {@name}"
       aria-current={@is_drawn}
-      on.click={hand.draw(gate, turn)}
+      on.click={draw(gate, turn)}
     >
       <Icon name={icons.droplet}/>
     </button>
