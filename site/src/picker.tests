@@ -25,3 +25,16 @@ test "on a phone, the sizes fit once a puzzle of each is solved" {
   tab.visit("/?canal=valley-8")
   expect_sizes_fit(tab, 390, 1)
 }
+
+// A scroll bar takes 15 pixels of the narrowest window. The header's layout changes above 640.
+test "however many are solved, the page fits every width, and shows each size and its count" {
+  set_time_limit(120s)
+  (tab, solved) =
+    (open_window(each(Pointer.finger, Pointer.mouse), 360, 800), each(1, 10, 100, 1000, 9999))
+  store_solved(tab, solved)
+  tab.visit("/?canal=valley-{if solved == 9999 { 9999 } else { 8 }}")
+  for width in [345, 360, 390, 480, 640, 641, 800, 993, 1216] {
+    tab.resize(width, 800)
+    expect_sizes_fit(tab, width, solved)
+  }
+}
