@@ -1,6 +1,8 @@
 import test_tabs { BrowserTab, css, open_blank_tab, open_tab }
 import ./checks/lists
-import ./playing { amounts, cell, counts, open_list, reach_rows, remark }
+import ./playing {
+  Pointer, amounts, cell, counts, open_list, open_window, reach_rows, remark, store_solved,
+}
 import ./rules/puzzles { Id, Puzzle }
 import ./scenes { Scene }
 
@@ -103,6 +105,24 @@ test "with the switch off or on, a Valley fits a laptop beside an open list" {
     expect tab.count(css(".amounts")) == 8 and tab.is_visible("Folded: E, G, H and J") == is_on
     expect_on_laptop(tab, ".fold, .folded, .line, .legend p, .amounts")
     expect_clear_notes(tab)
+  }
+}
+
+test "on a tablet, a Valley fits beside an open list, with none solved or many" {
+  set_time_limit(120s)
+  tab = open_window(:finger, 1280, 800)
+  store_solved(tab, each(0, 100, 1000))
+  tab.visit("/?canal=valley-7")
+  tab.tap("Amina: 44 left")
+  for rows in ["ABCDEFGHIJ", "ABCDFI"] {
+    tab.tap(cell("Reach A", 12))
+    sentence = tab.texts(css(".legend p")).join("")
+    expect sentence.starts_with("You send 0 down reach A at 12:00")
+    expect sentence.ends_with("and Tariq at 17:00.")
+    expect reach_rows(tab) == rows and tab.count(css(".amounts")) == 8
+    expect_on_laptop(tab, ".fold, .folded, .line, .legend p, .amounts")
+    expect_clear_notes(tab)
+    tab.tap("Fewer rows")
   }
 }
 
