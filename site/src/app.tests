@@ -37,8 +37,7 @@ test "a Valley's first row, last row and tracing sentence fit a laptop" {
 test "in every size of puzzle, the grid and each tracing sentence fit a laptop" {
   set_time_limit(120s)
   scene = Scene(each(scenes.floods))
-  (village, tab) = (scene.puzzle.village, scene.open())
-  tab.resize(1265, 800)
+  (village, tab) = (scene.puzzle.village, scene.open_in(open_window(each(Pointer.all), 1265, 800)))
   expect_on_laptop(tab, ".line, .legend span")
   for hour in 0..village.day {
     tab.hover(css("#reach-0-{hour}"))
@@ -47,6 +46,17 @@ test "in every size of puzzle, the grid and each tracing sentence fit a laptop" 
 
   tab.hover(css("#gate-{village.farmers.size - 1}-{village.day - 1}"))
   expect_on_laptop(tab, ".line, .legend p")
+}
+
+// So what fits with nothing solved always does. This is the widest that the header gets.
+test "with every puzzle solved, the desk is where it is with none" {
+  set_time_limit(120s)
+  tab = open_window(each(Pointer.all), 1265, 800)
+  tab.visit("/?canal={each("village", "valley")}-9999")
+  desk = tab.bounding_box(css(".desk"))
+  store_solved(tab, 9999)
+  expect tab.texts(css("header .badge")) == List.filled(4, "9999")
+  expect tab.bounding_box(css(".desk")) == desk
 }
 
 // Each count and amount is in the window and clear of the cells, the turn's size and the rest, and
@@ -83,7 +93,7 @@ test "in every size of puzzle and window, the largest amounts are clear of the r
   set_time_limit(120s)
   sample = each(scenes.floods)
   :flood(hour) = sample.1 else panic("these are floods")
-  tab = Scene(sample).open()
+  tab = Scene(sample).open_in(open_window(each(Pointer.all), 1265, 800))
   for width in [1265, 1100, 360] {
     tab.resize(width, 800)
     if width == 1265 { open_list(tab, "Amina") }
@@ -178,9 +188,9 @@ test "on a phone, each turn of the longest list can be reached and crossed off" 
 
 test "the longest hint of any Valley doesn't push the grid down a laptop's window" {
   set_time_limit(120s)
-  tab = open_tab("/?canal=valley-3107")
+  tab = open_window(each(Pointer.all), 1265, 800)
   tab.set_reduced_motion(true)
-  tab.resize(1265, 800)
+  tab.visit("/?canal=valley-3107")
   grid = tab.bounding_box(css(".hours-grid"))
   while remark(tab).size < 177 {
     expect not tab.is_visible("Next canal")
