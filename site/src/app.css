@@ -43,6 +43,14 @@ main.short:has(.listed) { grid-template-areas: "list desk" "map desk" "map guide
   main.tall :global(.legend) { min-height: 2.2rem; margin-top: 0.25rem; font-size: 0.8rem }
 }
 
+/* A touch screen has larger words and buttons. The buttons keep their height, which comes out of the
+   margins, and the header's words are a mouse's size, so that they stay on one line. */
+@media (min-width: 76rem) and (max-height: 58rem) and (pointer: coarse) {
+  .page { padding-top: 0.4rem }
+  header { margin-bottom: 0.4rem }
+  hgroup p, header :global(.segmented button) { font-size: 0.875rem }
+}
+
 @media (max-width: 62rem) {
   main, main.short { grid-template: "map" "desk" "guide" / minmax(0, 1fr); gap: 0.75rem }
   main:has(.listed), main.short:has(.listed) { grid-template: "map" "desk" "list" "guide" / minmax(0, 1fr) }

@@ -58,9 +58,9 @@
 
 .sum { display: flex; justify-self: end; align-items: center; color: var(--muted-foreground); font-size: 0.8rem; white-space: nowrap }
 
-/* The look's buttons are taller on a touch screen, and would reach into the next row. They also
-   shrink as they're pressed, which loses a press at the very edge. */
-.sum button { height: min(2.25rem, var(--gate-height)); min-height: 0; scale: none }
+/* The look's buttons are larger on a touch screen, and would reach into the next row and crowd the
+   amounts. They also shrink as they're pressed, which loses a press at the very edge. */
+.sum button { max-width: 2rem; height: min(2.25rem, var(--gate-height)); min-height: 0; scale: none }
 
 .mark { position: absolute; inset: 0; display: grid; place-items: center; color: var(--muted-foreground) }
 .mark-open { color: var(--foreground) }
