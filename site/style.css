@@ -13,10 +13,10 @@
   --met: #2c7a3f;
 }
 
-html, body { background: var(--paper) }
+body { background: var(--paper) }
 
 /* A scroll bar that came and went with a spill's row would move the grid. */
-html { scrollbar-gutter: stable }
+html { overflow-y: scroll }
 
 /* White text can be read on each of these. Red is kept for spills. */
 .farmer-0 { --farmer: #b4580f }
