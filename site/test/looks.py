@@ -116,15 +116,18 @@ def colors_of(page, selector):
     return [name for name, has_color in colors.items() if share(page, selector, has_color) > 0.1]
 
 
+def key_for(page, meaning):
+    entries = page.on(".legend", "[...it.children].map(entry => entry.lastChild.textContent)")
+    return f".legend > :nth-child({entries.index(meaning) + 1}) .gauge"
+
+
 def a_gauge_shows_whether_it_is_matched(page):
     for place, reading, meaning, colors in [
         (cell("A", 11), "7", "a gauge reading", ["brass"]),
         (cell("B", 7), "3", "matched", ["green"]),
         (cell("C", 12), "2", "sent too much", ["brass", "red"]),
     ]:
-        entries = page.on(".legend", "[...it.children].map(entry => entry.lastChild.textContent)")
-        key = f".legend > :nth-child({entries.index(meaning) + 1}) .gauge"
-        for gauge, text in [(f"{place} .gauge", reading), (key, "3")]:
+        for gauge, text in [(f"{place} .gauge", reading), (key_for(page, meaning), "3")]:
             assert colors_of(page, gauge) == colors, f"{gauge} should be {colors}"
             expect_readable(page, gauge, text)
 
@@ -187,6 +190,75 @@ def a_list_needs_no_color(page):
         expect_readable(page, button, start)
 
 
+def hour_of(name, hour):
+    return f"[aria-label='{name} at {hour}:00']"
+
+
+def ink(page, **box):
+    """The share of a box that stands out from the page behind it."""
+    paper = page.color_at(1, box["y"])
+    pixels = page.capture(**box)
+    return sum(contrast(pixel, paper) >= 3 for pixel in pixels) / len(pixels)
+
+
+def ink_inside(page, selector):
+    x, y, width, height = page.box(selector).values()
+    return ink(page, x=x + 3, y=y + 3, width=width - 6, height=height - 6)
+
+
+def change_with(page, selector, classes):
+    """The share of an element that looks plainly different with other classes."""
+    box, own = page.box(selector), page.on(selector, "(window.changed = it).className")
+    before = page.capture(**box)
+    page.run(f"changed.className = '{classes}'")
+    page.settle()
+    after = page.capture(**box)
+    page.run(f"changed.className = '{own}'")
+    page.settle()
+    return sum(contrast(*pair) >= 3 for pair in zip(before, after)) / len(before)
+
+
+def the_cells_and_early_hours_show(page):
+    for place in [hour_of("Amina", 9), hour_of("Yusuf", 17), cell("D", 14), cell("H", 17)]:
+        x, y, width, height = page.box(place).values()
+        for side in [x, x + width]:
+            assert ink(page, x=side - 2, y=y + 4, width=4, height=4) > 0.15, f"{place} lacks a side"
+        for side in [y, y + height]:
+            assert ink(page, x=x + 4, y=side - 2, width=4, height=4) > 0.15, f"{place} lacks a top or foot"
+    for hour in [6, 7]:
+        assert ink_inside(page, hour_of("Amina", hour)) > 0.1, f"{hour}:00 should be hatched"
+    assert ink_inside(page, hour_of("Amina", 8)) == 0, "8:00 should be blank"
+
+
+def a_turn_is_one_bar(page):
+    x, y, width, _ = page.box(hour_of("Omar", 13)).values()
+    assert ink(page, x=x + width / 2, y=y + 5, width=width, height=2) == 1, "the bar should be unbroken"
+    for hour in [13, 14]:
+        expect_readable(page, f"{hour_of('Omar', hour)} .flowing", "3")
+    assert ink_inside(page, hour_of("Omar", 12)) == ink_inside(page, hour_of("Omar", 15)) == 0
+
+
+def a_gauge_needs_no_color(page):
+    look = "['color', 'background', 'boxShadow', 'border', 'borderRadius'].map(name => getComputedStyle(it)[name])"
+    states = {"gauge": "a gauge reading", "gauge met": "matched", "gauge exceeded": "sent too much"}
+    for place, reading, state in zip([cell("B", 12), cell("B", 7), cell("C", 12)], "332", states):
+        gauge, key = f"{place} .gauge", key_for(page, states[state])
+        assert page.on(gauge, look) == page.on(key, look), f"{gauge} should look like its key"
+        for shown, text in [(gauge, reading), (key, "3")]:
+            expect_readable(page, shown, text)
+            for other in {*states, "load"} - {state}:
+                assert change_with(page, shown, other) > 0.1, f"{shown} looks like a {other}"
+    expect_readable(page, f"{cell('F', 12)} .load", "3")
+
+
+def a_spill_needs_no_color(page):
+    expect_readable(page, f"{cell('A', 10)} .gauge", "2")
+    for place, amount, sent in [(cell("A", 10), ".sent", "15"), (cell("B", 11), ".load", "12")]:
+        expect_readable(page, f"{place} {amount}", sent)
+        assert is_flagged(page, f"{place} {amount}"), "a spill should have a !"
+        assert change_with(page, place, "cell") > 0.5, f"{place} should stand out"
+
+
 CHECKS = [
     (TWO_SPILLS, [
         a_spill_shows_in_the_grid,
@@ -199,9 +271,14 @@ CHECKS = [
     (NOTES, [an_empty_list_is_a_warning, a_list_needs_no_color]),
 ]
 
+FORCED_CHECKS = [
+    (TWO_SPILLS, [the_cells_and_early_hours_show, a_turn_is_one_bar, a_gauge_needs_no_color, a_spill_needs_no_color]),
+]
+
 with chromium.page() as page:
-    for (progress, checks), width, scheme in itertools.product(CHECKS, [1280, 390], ["light", "dark"]):
-        page.open(progress, width, scheme)
-        for check in checks:
-            print(f"{check.__name__}, {width} wide, {scheme}", flush=True)
-            check(page)
+    for is_forced, sheets in [(False, CHECKS), (True, FORCED_CHECKS)]:
+        for (progress, checks), width, scheme in itertools.product(sheets, [1280, 390], ["light", "dark"]):
+            page.open(progress, width, scheme, is_forced)
+            for check in checks:
+                print(f"{check.__name__}, {width} wide, {scheme}{', forced' * is_forced}", flush=True)
+                check(page)

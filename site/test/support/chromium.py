@@ -57,10 +57,13 @@ class Page:
         self.run("""Promise.allSettled(document.getAnimations()
             .filter(it => it instanceof CSSTransition).map(it => it.finished))""")
 
-    def open(self, progress, width, scheme):
+    def open(self, progress, width, scheme, is_forced=False):
         self.send("Emulation.setDeviceMetricsOverride",
                   width=width, height=800, deviceScaleFactor=SCALE, mobile=False)
-        self.send("Emulation.setEmulatedMedia", features=[{"name": "prefers-color-scheme", "value": scheme}])
+        self.send("Emulation.setEmulatedMedia", features=[
+            {"name": "prefers-color-scheme", "value": scheme},
+            {"name": "forced-colors", "value": "active" if is_forced else "none"},
+        ])
         saving = self.send("Page.addScriptToEvaluateOnNewDocument",
                            source=f"localStorage.progress = {json.dumps(json.dumps(progress))}")
         self.send("Page.navigate", url=self.address)
@@ -75,11 +78,15 @@ class Page:
 
     def pixels(self, selector):
         """The color of each pixel in an element's box, whatever is drawn over or under it."""
-        return self.capture(**self.on(selector, """{
+        return self.capture(**self.box(selector))
+
+    def box(self, selector):
+        """Scrolls an element into view, and says where it is on the page."""
+        return self.on(selector, """{
             it.scrollIntoView({block: "center", behavior: "instant"})
             const {x, y, width, height} = it.getBoundingClientRect()
             return {x: x + scrollX, y: y + scrollY, width, height}
-        }"""))
+        }""")
 
     def color_at(self, x, y):
         pixels = self.capture(x=int(x), y=int(y), width=1, height=1)
