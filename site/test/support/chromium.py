@@ -57,13 +57,16 @@ class Page:
         self.run("""Promise.allSettled(document.getAnimations()
             .filter(it => it instanceof CSSTransition).map(it => it.finished))""")
 
-    def open(self, progress, width, scheme, is_forced=False):
-        self.send("Emulation.setDeviceMetricsOverride",
-                  width=width, height=800, deviceScaleFactor=SCALE, mobile=False)
+    def set_colors(self, scheme, is_forced):
         self.send("Emulation.setEmulatedMedia", features=[
             {"name": "prefers-color-scheme", "value": scheme},
             {"name": "forced-colors", "value": "active" if is_forced else "none"},
         ])
+
+    def open(self, progress, width, scheme, is_forced=False):
+        self.send("Emulation.setDeviceMetricsOverride",
+                  width=width, height=800, deviceScaleFactor=SCALE, mobile=False)
+        self.set_colors(scheme, is_forced)
         saving = self.send("Page.addScriptToEvaluateOnNewDocument",
                            source=f"localStorage.progress = {json.dumps(json.dumps(progress))}")
         self.send("Page.navigate", url=self.address)
