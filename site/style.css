@@ -48,3 +48,11 @@ html { overflow-y: scroll }
 /* The three states differ in shape as well as in color. */
 .gauge.met { border-radius: 5px; background: var(--met); box-shadow: inset 0 0 0 1.5px white; color: white }
 .gauge.exceeded { box-shadow: inset 0 0 0 2px var(--spill), inset 0 0 0 3px white }
+
+/* A high-contrast theme takes away backgrounds and shadows, so what's drawn by them is drawn again
+   in the theme's own colors. A reading is ringed, a match is solid, and too much has two rings. */
+@media (forced-colors: active) {
+  .gauge { forced-color-adjust: none; background: Canvas; box-shadow: inset 0 0 0 1.5px CanvasText; color: CanvasText }
+  .gauge.met { background: CanvasText; box-shadow: inset 0 0 0 1.5px Canvas; color: Canvas }
+  .gauge.exceeded { box-shadow: inset 0 0 0 1px CanvasText, inset 0 0 0 2px Canvas, inset 0 0 0 3px CanvasText }
+}

@@ -34,11 +34,12 @@
 
 /* These are the handles that stretch a turn. */
 .first::before, .last::after {
+  --handle: #fff8;
   content: "";
   position: absolute;
   inset-block: 0;
   width: 35%;
-  background: linear-gradient(#fff8, #fff8) center / 2px 40% no-repeat;
+  background: linear-gradient(var(--handle), var(--handle)) center / 2px 40% no-repeat;
   cursor: ew-resize;
 }
 
@@ -88,4 +89,20 @@
   .share { min-width: 1.25rem }
   .sum span { display: none }
   .sum button { width: 1.4rem; min-width: 0 }
+}
+
+@media (forced-colors: active) {
+  .flowing { background: CanvasText; color: Canvas }
+  .first::before, .last::after { --handle: Canvas }
+  .cell.stroked { background: none; outline: 2px solid Highlight; outline-offset: -4px }
+  .cell.stroked.uneven { background: repeating-linear-gradient(45deg, Highlight 0 3px, transparent 3px 8px) }
+  .mark, .hinted, .hinted.mark-open { background: none; color: CanvasText }
+  .flowing + .mark { color: Canvas }
+  .hinted { outline: 2px dotted CanvasText; outline-offset: -4px }
+  .hinted.mark-open { outline-style: dashed }
+  .count[aria-expanded="true"] { border: 2px solid Highlight }
+  .count.none-left { forced-color-adjust: none; background: Highlight; color: HighlightText }
+
+  /* These colors say who's who, here and in the dots beside each reach. */
+  .share { forced-color-adjust: none }
 }

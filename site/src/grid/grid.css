@@ -3,6 +3,7 @@
   --reach-height: 2.6rem;
   --head-width: 7rem;
   --tail-width: 9.75rem;
+  --rule-spread: 0.5px;
   font-variant-numeric: tabular-nums;
   user-select: none;
   -webkit-user-select: none;
@@ -15,7 +16,7 @@
   grid-template: 100% / var(--head-width) repeat(var(--hours), minmax(0, 1fr)) var(--tail-width);
 }
 
-.hours-grid :global(.cell) { position: relative; box-shadow: 0 0 0 0.5px var(--rule), inset 0 0 0 0.5px var(--rule) }
+.hours-grid :global(.cell) { position: relative; box-shadow: 0 0 0 var(--rule-spread) var(--rule), inset 0 0 0 0.5px var(--rule) }
 .hours-grid :global(.early) { background-image: repeating-linear-gradient(135deg, var(--rule) 0 1.5px, transparent 1.5px 6px) }
 
 .hours { align-items: end; margin-top: 0.6rem; color: var(--muted-foreground); font-size: 0.8rem; line-height: 1.5rem }
@@ -51,4 +52,12 @@ small { color: inherit; font-size: 0.7rem; font-weight: 400 }
 @container (max-width: 34rem) {
   .hours-grid { --head-width: 4.3rem; --tail-width: 1.4rem; --gate-height: 2.4rem; --reach-height: 2.3rem; font-size: 0.8rem }
   .tail, .corner small { display: none }
+}
+
+/* What's in a cell inherits this opt-out, so each part of it has to name the theme's colors too. */
+@media (forced-colors: active) {
+  .hours-grid { --rule: GrayText; --rule-spread: 1px; --foreground: CanvasText; --ring: Highlight; color: CanvasText }
+  .hours-grid :global(.cell) { forced-color-adjust: none }
+  .hours-grid :global(.traced::after) { inset: -2px; border-width: 4px }
+  .hour.now { forced-color-adjust: none; background: Highlight; color: HighlightText }
 }

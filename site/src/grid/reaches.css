@@ -35,3 +35,9 @@
   .served { gap: 1px; padding-left: 4px }
   .served i { width: 5px; height: 5px }
 }
+
+@media (forced-colors: active) {
+  .layers { display: none }
+  .clash { background: Highlight; color: HighlightText }
+  .served i { forced-color-adjust: none; box-shadow: 0 0 0 0.5px CanvasText }
+}

@@ -27,3 +27,8 @@ li .start { flex: 1 }
 
 .key { line-height: 1.4rem }
 .key > span { display: inline-block; padding-inline: 0.3rem; line-height: 1.1rem }
+
+@media (forced-colors: active) {
+  .drawn .draw { forced-color-adjust: none; background: CanvasText; color: Canvas }
+  .drawn .draw :global(svg) { fill: Canvas }
+}
