@@ -16,14 +16,14 @@ import ./cursor
 // The pointer that made the latest press.
 var pressed_by = 0
 
-// The gate whose row the latest press was really in.
-var pressed_row: Size? = none
+// How far down the window the grid was last pressed.
+var pressed_y = 0.0
 
 pub view GateRow(gate: Size, farmer: Farmer, turn: Turn?) {
   live stroke = if hand.stroke?.gate == gate { hand.stroke } else { none }
   live left = notes.turns_left(hand.sheet, gate).size
 
-  <div class="line gate farmer-{gate}" role="row" on.pointerdown={press_row(event, gate)}>
+  <div class="line gate farmer-{gate}" role="row">
     <div class="who" role="rowheader">
       <span class="name">
         {farmer.name}<small>{farmer.route.map(words.letter).join("›")}</small>
@@ -119,14 +119,13 @@ fn is_stray(event: PointerEvent) -> Bool {
   hand.stroke is some(stroke) and stroke.stage != :waiting and event.id != @pressed_by
 }
 
-// The browser gives a finger's press to the nearest control, even one in the next farmer's row.
-fn is_beside(event: PointerEvent) -> Bool { event.touch and not (0.0 <= event.y < event.height) }
+pub fn note_press(event: PointerEvent) { @pressed_y = event.client_y }
 
-fn press_row(event: PointerEvent, gate: Size) {
-  @pressed_row = if is_beside(event) { gate_level_with(event.client_y) } else { gate }
-
-  // Otherwise a cell would take the focus, and that moves the end of a half-picked turn.
-  if is_beside(event) { event.prevent_default() }
+// The browser gives a tap to the nearest control, even one in the next farmer's row. Its click is
+// moved there too, so only the press says where the finger was.
+fn clear_turn(click: PointerEvent, gate: Size) {
+  meant: Size? = if click.touch { gate_level_with(@pressed_y) } else { gate }
+  hand.shut_gate(meant else return)
 }
 
 fn gate_level_with(y: F64) -> Size? {
@@ -139,15 +138,12 @@ fn gate_level_with(y: F64) -> Size? {
   none
 }
 
-// A click is moved onto its button, so only its press says whose row it was in. A key has no press.
-fn clear_turn(click: PointerEvent, gate: Size) {
-  meant: Size? = if click.click_count == 0 { gate } else { @pressed_row }
-  hand.shut_gate(meant else return)
-}
-
 // The mouse's second button marks hours as shut, whichever tool is chosen.
 fn press(event: PointerEvent, cell: Cell) {
-  if is_stray(event) or is_beside(event) { return }
+  if is_stray(event) { return }
+
+  // A tap that was really above or below the cell mustn't even focus it, which would move a stroke.
+  if event.touch and not (0.0 <= event.y < event.height) { return event.prevent_default() }
   @pressed_by = event.id
   match event.button {
     0 => hand.press(cell, cells_across(event), hand.pencil)

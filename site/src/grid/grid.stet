@@ -18,6 +18,7 @@ pub view Grid() {
     role="grid"
     aria-label="Schedule"
     style.--hours={game.village.day}
+    on.pointerdown={gates.note_press(event)}
     on.pointerleave={if not event.touch { hand.point_at(none) }}
     on.focusout={hand.point_at(none)}
   >
