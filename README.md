@@ -34,8 +34,14 @@ only been tried in Chromium.
 - Start over doesn't ask first. The remark then says that Undo brings the sheet back, until the next
   stroke or hint, and only while that's true.
 - In a window 1280 by 800, every size shows its whole grid, the tracing sentence and the amounts
-  without scrolling. A Valley's rows are closed up to do that. An open list stands above the map, or
-  below the grid in a narrow window, and covers nothing.
+  without scrolling, by mouse or by touch and however many puzzles you've solved. A Valley's rows are
+  closed up to do that. An open list stands above the map, or below the grid in a narrow window, and
+  covers nothing.
+- From 360 wide up, the page doesn't scroll sideways. On a phone, the sizes' counts stand below their
+  names.
+- In a high-contrast theme, the grid takes the theme's colors. Early hours are hatched, a turn is one
+  solid bar, and a spill's cell is highlighted. A reading has a ring, a matched one is a solid square,
+  and one that's sent too much has two rings. The reaches' cells don't show whose water they carry.
 
 ## The rules
 
@@ -58,6 +64,8 @@ only been tried in Chromium.
 9. With Fewer rows on, a reach with no gauge is folded, unless the puzzle has no gauges at all, the
    hint's page that's up is about that reach, or it spills. With it off, every row shows. Folding
    changes no sheet, count, amount, hint or win, and Undo and Start over leave the switch alone.
+10. A press in one farmer's row never changes another's turn. A row stays under the pointer from a
+    turn's first press to its last, and a button that's pressed in a list stays where it was.
 
 Where the brief is silent, the page decides as follows. Flows and hours are whole numbers. The day
 doesn't wrap round: the sluice opens at 6:00 at the earliest, and every turn ends within the grid.
@@ -73,6 +81,12 @@ reach that you point at, and not for one that a hint traces.
 The ticket for Fewer rows doesn't mention spills. But a folded row would hide a clash's red cell,
 against rule 4, so a reach has its row for as long as it spills, even in the middle of a stroke. A
 hint's page is about the reach that it names, so its first page, which names none, unfolds nothing.
+
+Rows fold at once too, so rule 10 is kept with blank space. The page never shrinks from under the
+window, and any space that leaves at its foot goes as you scroll up. When a press in a list changes
+what's above it, the page scrolls to match. If it's already at its top, it leaves a gap above the list
+until that's closed, so a list stays put in a window of any size. A tap that's just above or below a
+farmer's hours does nothing.
 
 ## Limits
 
@@ -164,22 +178,28 @@ These are tested only on samples.
   is put away.
 - The Fewer rows switch, its line, how it's saved and shared, and the keys when rows are folded.
 - That each reading and amount has room of its own, in windows from 360 to 1920 wide, that the grid
-  fits a laptop beside an open list, folded or not, and that a list and the switch fit a phone. These
-  are tried with the largest amounts and the longest list, in one machine's fonts.
+  fits a laptop or a tablet beside an open list, folded or not, and that a list, the switch and the
+  sizes fit a phone. These are tried with the largest amounts, the longest list and up to 9,999 of each
+  size solved, in one machine's fonts.
+- Rule 10, by presses along a row's edges, and in windows from 360 to 1280 wide that are scrolled in
+  several ways. Touch is Chromium's emulation. A row stays put only while the remark fits the room
+  that's kept for it, which is tried with the longest, in the same fonts.
 
 site/test/looks.py opens the built page in Chromium, and reads back the pixels of three sheets, at
 1280 and 390 wide, in light and dark. It checks that a spill is red and readable in the grid and on
 the map, with or without a gauge, and that a gauge's three states look as the key shows them. It
 also checks that "0 left" is red, and that a list's three kinds of turn differ in their lettering.
-Nothing checks other colors, or the scenery.
+site/test/forced_colors.py does the same in Chromium's emulation of a high-contrast theme, for the
+cells, turns, gauges and spills. It also checks, in dark, that no state of a cell, a count or a list's
+turn is lost there. Nothing checks other colors, or the scenery.
 
 ## The code
 
 site/src/rules has the rules, with no vars or views. Beside it, game.stet, hand.stet and clock.stet
 hold the state, and grid/, list/, map/ and tutor/ have the grid, a farmer's list, the map and the
-hints. grid/folding.stet keeps the switch under "fewer_rows", apart from "progress". checks/ has the
-models that the tests and the survey share. It's no part of the page, and has to keep its own
-arithmetic, apart from the rules'.
+hints. grid/folding.stet keeps the switch under "fewer_rows", apart from "progress", and steady.stet
+keeps what's pressed from moving. checks/ has the models that the tests and the survey share. It's no
+part of the page, and has to keep its own arithmetic, apart from the rules'.
 
 A puzzle is made afresh from its size and number. So a change to the table of sizes, to how random
 numbers are drawn, or to what deduction can work out changes the puzzles behind people's links and
