@@ -21,13 +21,17 @@ pub fn open_window(pointer: Pointer, width: Int, height: Int) -> BrowserTab {
 pub fn store_solved(tab: BrowserTab, count: Int) {
   var sheets = List<Text>()
   for level in ["spring", "hamlet", "village", "valley"] {
-    for number in 1..=count { sheets.push(`"` + "{level}-{number}" + `":{"was_solved":true}`) }
+    for number in 1..=count {
+      sheets.push(`"` + "{level}-{number}" + `":{"was_solved":true}`)
+    }
   }
 
   tab.store(:local, "progress", `{"sheets":{` + sheets.join(",") + "}}")
 }
 
-pub fn middle(box: BoundingBox) -> (F64, F64) { (box.x + box.width / 2.0, box.y + box.height / 2.0) }
+pub fn middle(box: BoundingBox) -> (F64, F64) {
+  (box.x + box.width / 2.0, box.y + box.height / 2.0)
+}
 
 // Scrolls until the target is `y` pixels from the window's top, or the page can go no further.
 pub fn scroll_to(tab: BrowserTab, target: Str, y: F64) {
