@@ -26,7 +26,8 @@ only been tried in Chromium.
 - Hint points out a mistake, or else talks you through the deduction of one more turn, starting from
   your notes. Back shows the page before, and Note it crosses off what the pages so far rule out.
 - There are four sizes, from three gates to eight, each with puzzles numbered up to 9,999. The
-  address names the puzzle, and your work is kept in the browser.
+  address names the puzzle, and your work is kept in the browser. A size's button opens its first
+  unsolved puzzle.
 - Tabs share that work. Undo is forgotten when another tab changes the same sheet.
 - A saved sheet that can't be read opens blank and unsolved, and the rest are kept. If the saved text
   as a whole can't be read, as when it's cut off, the page starts afresh. Either way, the next save
@@ -94,6 +95,11 @@ farmer's hours does nothing.
   takes about a second.
 - In a tight fork, two signs can stand one above the other, with only their posts to say which reach
   each is for. A parcel can also pass over a sign's corner.
+- By touch, tracing two hours of one row draws a turn between them.
+- While a hint is up, its mark hides one that you then pencil in the same cell.
+- With the browser's text at 24 pixels, a phone 390 wide scrolls sideways.
+- A screen reader isn't told which hours are too early, of a mark under a turn, or how many puzzles
+  are solved.
 - If two tabs save within milliseconds, one change can be lost, since browser storage has no lock.
 - If damaged progress fills over half of the browser's storage, which takes many thousands of sheets,
   there's no room for its copy. The sheets that can be read are saved all the same.
