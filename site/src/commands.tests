@@ -1,5 +1,5 @@
 import test_tabs { css, open_tab, wait }
-import ./playing { cell, row }
+import ./playing { cell, open_list, remark, row }
 
 with test_tabs
 
@@ -29,4 +29,17 @@ test "P runs the day, and pauses it with each parcel in the middle of its reach"
   tab.press("p")
   wait(2s)
   expect tab.attribute(css(".parcel"), "transform") == "translate(0.0 96.5)"
+}
+
+test "Escape drops a half-picked turn, then puts the hint away, and then closes the list" {
+  tab = open_tab("/")
+  open_list(tab, "Idris")
+  for target in ["Hint", cell("Leila", 9)] { tab.click(target) }
+  expect remark(tab).starts_with("One end of Leila's turn")
+  tab.press("escape")
+  expect remark(tab).starts_with("Look at Amina.")
+  tab.press("escape")
+  expect tab.is_visible("Hint") and tab.is_visible("Idris's possible turns")
+  tab.press("escape")
+  expect tab.count(css(".turn-list, .flowing")) == 0
 }

@@ -1,6 +1,6 @@
 import json
 import test_tabs { BrowserTab, css, open_blank_tab, open_tab }
-import ./playing { cell, pick, remark, row, solve }
+import ./playing { cell, pick, remark, row, solve, title }
 import ./rules/damage { Damage, sound_sheet, three_springs }
 import ./rules/progress { SavedSheet, SavedTurn }
 
@@ -79,8 +79,6 @@ fn open_with(progress: Str) -> BrowserTab {
   tab.visit("/")
   tab
 }
-
-fn title(tab: BrowserTab) -> Text { tab.texts(css(".numbers b")).join("") }
 
 test "one damaged sheet opens blank, and the other is kept" {
   damaged = `{"last_opened":"spring-1","sheets":{`

@@ -1,5 +1,5 @@
 import test_tabs { css, open_tab }
-import ./playing { cell, pick, remark, row, solve }
+import ./playing { cell, counts, open_window, pick, remark, row, solve, tool }
 
 with test_tabs
 
@@ -89,4 +89,15 @@ test "only the schedule that meets the gauges wins" {
   expect remark(tab).ends_with("The schedule is rebuilt!")
   pick(tab, "Amina", 8, 12)
   expect remark(tab) == "The gauge on reach B read 0 at 7:00, but your schedule sends 2."
+}
+
+test "by touch, two taps in a row draw a turn, in place of the one that was there" {
+  tab = open_window(:finger, 1280, 800)
+  tab.visit("/")
+  for hour in [10, 11] { tab.tap(cell("Idris", hour)) }
+  expect row(tab, 1) == "....22.." and tab.texts(css(".sum span")) == ["2 × 2h"]
+  for hour in [8, 9] { tab.tap(cell("Idris", hour)) }
+  expect row(tab, 1) == "..22...." and tab.texts(css(".sum span")) == ["2 × 2h"]
+  tab.tap("Undo")
+  expect row(tab, 1) == "....22.."
 }

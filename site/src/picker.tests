@@ -1,5 +1,5 @@
-import test_tabs { BrowserTab, css }
-import ./playing { Pointer, open_window, store_solved }
+import test_tabs { BrowserTab, css, open_tab }
+import ./playing { Pointer, cell, map_time, open_window, store_solved, title, tool }
 
 with test_tabs
 
@@ -37,4 +37,33 @@ test "however many are solved, the page fits every width, and shows each size an
     tab.resize(width, 800)
     expect_sizes_fit(tab, width, solved)
   }
+}
+
+test "a size's button opens its first unsolved puzzle afresh, unless that size is already open" {
+  set_time_limit(120s)
+  tab = open_tab("/")
+  ticks =
+    `"valley-1":{"was_solved":true},"valley-2":{"was_solved":true},"valley-4":{"was_solved":true}`
+  tab.store(:local, "progress", `{"sheets":{` + ticks + "}}")
+  tab.visit("/?canal=valley-300")
+  for target in ["Shut", cell("Amina", 12), cell("Reach A", 12), "Valley"] { tab.click(target) }
+  expect tab.address() == "/?canal=valley-300" and tool(tab) == "Shut" and map_time(tab) == "12:00"
+  tab.click("Spring")
+  expect tab.address() == "/?canal=spring-1" and tool(tab) == "Water" and map_time(tab) == "6:00"
+  tab.click("Valley")
+  expect tab.address() == "/?canal=valley-3" and title(tab) == "No. 3"
+  tab.visit("/?canal=valley-300")
+  expect tab.count(css("#gate-0-6 .mark-shut")) == 1 and tab.count(css(".mark")) == 1
+}
+
+test "the last puzzle has no next, and Next canal goes round to the first" {
+  tab = open_tab("/")
+  tab.set_reduced_motion(true)
+  tab.store(:local, "progress", `{"sheets":{"spring-1":{"was_solved":true}}}`)
+  tab.visit("/?canal=spring-9999")
+  expect title(tab) == "No. 9999" and tab.is_disabled("Next puzzle")
+  while not tab.is_visible("Next canal") { tab.click(css(".next")) }
+  expect tab.texts(css("[aria-label='Spring'] .badge")) == ["2"]
+  tab.click("Next canal")
+  expect title(tab) == "No. 1 ✓" and tab.address() == "/?canal=spring-1"
 }

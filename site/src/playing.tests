@@ -76,6 +76,14 @@ pub fn dotted(tab: BrowserTab, cells: Str) -> Text {
 
 pub fn remark(tab: BrowserTab) -> Text { tab.texts(css(".remark p")).join("") }
 
+// The puzzle's number, with its tick if it has one.
+pub fn title(tab: BrowserTab) -> Text { tab.texts(css(".numbers b")).join("") }
+
+// The tool that's in hand.
+pub fn tool(tab: BrowserTab) -> Text { tab.texts(css(".toolbar [aria-pressed='true']")).join("") }
+
+pub fn map_time(tab: BrowserTab) -> Text { tab.texts(css(".timeline b")).join("") }
+
 // Each row's count of turns left, from the top.
 pub fn counts(tab: BrowserTab) -> List<Int> {
   tab.texts(css(".count"))

@@ -4,11 +4,7 @@ import sys
 
 sys.dont_write_bytecode = True
 from support import chromium
-from support.reading import NOTES, TWO_SPILLS, cell, contrast, expect_readable, is_flagged, key_for
-
-
-def hour_of(name, hour):
-    return f"[aria-label='{name} at {hour}:00']"
+from support.reading import NOTES, TWO_SPILLS, cell, contrast, expect_readable, hour_of, is_flagged, key_for
 
 
 def ink(page, **box):

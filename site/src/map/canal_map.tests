@@ -1,5 +1,5 @@
 import test_tabs { css, open_tab, wait }
-import ../playing { cell, pick, solve }
+import ../playing { cell, map_time, pick, solve }
 
 with test_tabs
 
@@ -84,4 +84,18 @@ test "in a fork, one reach's gauge doesn't cover the other's sign" {
   expect tab.texts(css(".dial")) == ["4", "1"]
   dial = tab.bounding_box(css(".dial", text: "1"))
   expect not dial.overlaps(tab.bounding_box(css(".sign", text: "D 0/2")))
+}
+
+test "at the slider's end the day is done, and it's run again from dawn" {
+  tab = open_tab("/")
+  pick(tab, "Amina", 9, 13)
+  tab.type("Hour on the map", "8")
+  expect map_time(tab) == "Done" and tab.texts(css(".field.farmer-0")) == ["Amina 10/10"]
+  expect tab.count(css(".parcel, .hour.now")) == 0
+  tab.type("Hour on the map", "7")
+  expect map_time(tab) == "13:00" and tab.texts(css(".field.farmer-0")) == ["Amina 8/10"]
+  expect tab.texts(css(".parcel")) == ["2"] and tab.texts(css(".hour.now")) == ["13:00", "13:00"]
+  tab.type("Hour on the map", "8")
+  tab.click("Run the day")
+  expect map_time(tab) == "6:00" and tab.is_visible("Pause")
 }

@@ -230,3 +230,14 @@ test "no button moves into Back's place when it goes" {
   tab.click("Back")
   expect not tab.bounding_boxes(css(".remark button")).any(box => box.overlaps(back))
 }
+
+test "a hint's mark hides one that's then pencilled in its cell, until the hint is put away" {
+  tab = open_tab("/")
+  for target in ["Hint", "Go on", "Open", cell("Amina", 8)] { tab.click(target) }
+  expect tab.count(css("#gate-0-2 .mark-shut.hinted")) == 1 and counts(tab)[0] == 1
+  expect tab.count(css("#gate-0-2 .mark-open")) == 0
+  tab.click("Put the hint away")
+  expect tab.count(css("#gate-0-2 .mark-open")) == 1 and tab.count(css(".mark")) == 1
+  tab.click("Hint")
+  expect remark(tab) == "Your mark for Amina at 8:00 is mistaken."
+}

@@ -24,6 +24,10 @@ NOTES = {
 }
 
 
+def hour_of(name, hour):
+    return f"[aria-label='{name} at {hour}:00']"
+
+
 def cell(reach, hour):
     return f"[aria-label='Reach {reach} at {hour}:00']"
 
