@@ -1,16 +1,16 @@
-import test_tabs { BrowserTab, css, open_blank_tab, open_tab }
+import test_tabs { BrowserTab, css, open_tab }
 import ./checks/lists
-import ./playing {
-  Pointer, amounts, cell, counts, open_list, open_window, reach_rows, remark, store_solved,
-}
 import ./rules/puzzles { Id, Puzzle }
-import ./scenes { Scene }
+import ./testing/playing { amounts, cell, counts, open_list, reach_rows, remark }
+import ./testing/saves { store, ticks_up_to }
+import ./testing/scenes { Scene }
+import ./testing/windows { Pointer, open_window }
 
 with test_tabs
 
 test "the largest canal fits a phone" {
-  tab = open_tab("/?canal=valley-1")
-  tab.resize(360, 740)
+  tab = open_window(:mouse, 360, 740)
+  tab.visit("/?canal=valley-1")
   expect not tab.overflows_horizontally(css("html"))
 }
 
@@ -22,8 +22,8 @@ fn expect_on_laptop(tab: BrowserTab, selector: Str) {
 }
 
 test "a Valley's first row, last row and tracing sentence fit a laptop" {
-  tab = open_tab("/?canal=valley-7")
-  tab.resize(1280, 800)
+  tab = open_window(:mouse, 1280, 800)
+  tab.visit("/?canal=valley-7")
   tab.hover(cell("Tariq", 13))
   expect tab.texts(css(".legend p")) == [
     "To get to Tariq at 13:00, water passes A at 8:00, C at 9:00, E at 10:00, G at 11:00 and J at 12:00.",
@@ -54,7 +54,7 @@ test "with every puzzle solved, the desk is where it is with none" {
   tab = open_window(each(Pointer.all), 1265, 800)
   tab.visit("/?canal={each("village", "valley")}-9999")
   desk = tab.bounding_box(css(".desk"))
-  store_solved(tab, 9999)
+  store(tab, ticks_up_to(9999))
   expect tab.texts(css("header .badge")) == List.filled(4, "9999")
   expect tab.bounding_box(css(".desk")) == desk
 }
@@ -79,8 +79,8 @@ test "a Valley's grid, tracing sentence and amounts fit a laptop, beside an open
   // No list is longer than the first of these, and none has more flows than the second.
   (number, hour, first, last) =
     each((7, 12, "0, 1, 2, 3 or 6", some("0, 1 or 2")), (16, 6, "0, 1, 2, 3, 4 or 6", none))
-  tab = open_tab("/?canal=valley-{number}")
-  tab.resize(each(1280, 1265), 800)
+  tab = open_window(:mouse, each(1280, 1265), 800)
+  tab.visit("/?canal=valley-{number}")
   open_list(tab, "Amina")
   tab.hover(cell("Reach A", hour))
   shown = amounts(tab)
@@ -106,8 +106,8 @@ test "in every size of puzzle and window, the largest amounts are clear of the r
 
 test "with the switch off or on, a Valley fits a laptop beside an open list" {
   set_time_limit(120s)
-  tab = open_tab("/?canal=valley-7")
-  tab.resize(each(1280, 1265), 800)
+  tab = open_window(:mouse, each(1280, 1265), 800)
+  tab.visit("/?canal=valley-7")
   open_list(tab, "Amina")
   for is_on in [false, true] {
     if is_on { tab.click("Fewer rows") }
@@ -121,7 +121,7 @@ test "with the switch off or on, a Valley fits a laptop beside an open list" {
 test "on a tablet, a Valley fits beside an open list, with none solved or many" {
   set_time_limit(120s)
   tab = open_window(:finger, 1280, 800)
-  store_solved(tab, each(0, 100, 1000))
+  store(tab, ticks_up_to(each(0, 100, 1000)))
   tab.visit("/?canal=valley-7")
   tab.tap("Amina: 44 left")
   for rows in ["ABCDEFGHIJ", "ABCDFI"] {
@@ -158,9 +158,7 @@ test "in every size and window, the switch has room, and its line takes less tha
 }
 
 test "on a phone, a tap folds the rows, and the line can be read whole" {
-  tab = open_blank_tab()
-  tab.add_touch_screen()
-  tab.resize(390, 800)
+  tab = open_window(:finger, 390, 800)
   tab.visit("/?canal=valley-8")
   tab.tap("Fewer rows")
   expect tab.is_checked("Fewer rows") and tab.is_visible("Folded: C, D, F, G, H, I and J")
@@ -173,11 +171,11 @@ test "on a phone, a tap folds the rows, and the line can be read whole" {
 
 test "on a phone, each turn of the longest list can be reached and crossed off" {
   set_time_limit(120s)
-  tab = open_tab("/?canal=valley-7")
-  tab.resize(390, 800)
+  tab = open_window(:mouse, 390, 800)
+  tab.visit("/?canal=valley-7")
   open_list(tab, "Amina")
-  title = tab.bounding_box(css(".turn-list h2"))
-  expect title.y >= 0.0 and title.y + title.height <= 800.0
+  heading = tab.bounding_box(css(".turn-list h2"))
+  expect heading.y >= 0.0 and heading.y + heading.height <= 800.0
   for at, turn in lists.possible(Puzzle(Id { level: :valley, number: 7 }), 0) {
     tab.click("Cross off {turn.flow} × {turn.hours}h from {turn.start + 6}:00")
     expect counts(tab)[0] == 43 - at

@@ -1,5 +1,5 @@
 import test_tabs { css, open_tab, wait }
-import ./playing { cell, open_list, remark, row }
+import ./testing/playing { cell, map_time, open_list, remark, row }
 
 with test_tabs
 
@@ -24,7 +24,7 @@ test "P runs the day, and pauses it with each parcel in the middle of its reach"
   tab.type("Hour on the map", "0")
   tab.press("p")
   wait(1.4s)
-  expect tab.is_visible("Pause") and tab.texts(css(".timeline b")) == ["8:00"]
+  expect tab.is_visible("Pause") and map_time(tab) == "8:00"
   expect tab.attribute(css(".parcel"), "transform") != "translate(0.0 96.5)"
   tab.press("p")
   wait(2s)

@@ -1,8 +1,7 @@
-import json
-import test_tabs { BrowserTab, css, open_blank_tab, open_tab }
-import ./playing { cell, pick, remark, row, solve, title }
+import test_tabs { BrowserTab, css, open_tab }
 import ./rules/damage { Damage, sound_sheet, three_springs }
-import ./rules/progress { SavedSheet, SavedTurn }
+import ./testing/playing { cell, pick, remark, row, solve, title }
+import ./testing/saves { draw_unheard, open_with, set_aside, store_text, stored_text }
 
 with test_tabs
 
@@ -13,15 +12,15 @@ test "each puzzle keeps its own sheet, and a new visit returns to the last one" 
   expect tab.address() == "/?canal=spring-2" and tab.count(css(".flowing")) == 0
   tab.close()
   again = open_tab("/")
-  expect again.texts(css(".numbers b")) == ["No. 2"]
+  expect title(again) == "No. 2"
   again.click("Previous puzzle")
   expect row(again, 1) == "..22...." and again.is_disabled("Previous puzzle")
-  expect again.stored(:local, "progress.unread") is none
+  expect set_aside(again) is none
 }
 
 test "a link opens its puzzle, and a broken one opens the first" {
   linked = open_tab("/?canal=hamlet-12")
-  expect linked.texts(css(".numbers b")) == ["No. 12"] and linked.count(css(".gate")) == 4
+  expect title(linked) == "No. 12" and linked.count(css(".gate")) == 4
   broken = open_tab("/?canal={each("hamlet-0", "ocean-3", "valley", "valley-10000")}")
   expect broken.texts(css(".share")) == ["10", "4", "4"]
 }
@@ -32,10 +31,10 @@ test "a puzzle that's solved twice counts once, and stays solved" {
   solve(tab)
   expect tab.texts(css(".badge")) == ["1"]
   tab.click("Next canal")
-  expect tab.texts(css(".numbers b")) == ["No. 2"]
+  expect title(tab) == "No. 2"
   tab.click("Previous puzzle")
   tab.click("Clear Idris's turn")
-  expect tab.texts(css(".numbers b")) == ["No. 1 ✓"] and not tab.is_visible("Next canal")
+  expect title(tab) == "No. 1 ✓" and not tab.is_visible("Next canal")
 }
 
 test "a half-picked turn doesn't follow the player to a smaller canal" {
@@ -53,14 +52,14 @@ test "saved turns that break the rules are left out" {
     `{"gate":2,"start":7,"hours":0}`,
     `{"gate":9,"start":2,"hours":2}`,
   ]
-  tab.store(:local, "progress", `{"sheets":{"spring-1":{"turns":[` + turns.join(",") + `]}}}`)
+  store_text(tab, `{"sheets":{"spring-1":{"turns":[` + turns.join(",") + `]}}}`)
   expect row(tab, 1) == "..22...." and tab.count(css(".flowing")) == 2
 }
 
 test "saved marks that are off the grid are left out" {
   tab = open_tab("/")
   marks = `{"cell":{"gate":0,"hour":20},"mark":"open"},{"cell":{"gate":9,"hour":3},"mark":"shut"}`
-  tab.store(:local, "progress", `{"sheets":{"spring-1":{"marks":[` + marks + `]}}}`)
+  store_text(tab, `{"sheets":{"spring-1":{"marks":[` + marks + `]}}}`)
   tab.click("Hint")
   expect remark(tab).starts_with("Look at Amina.") and tab.is_disabled("Start over")
 }
@@ -68,16 +67,9 @@ test "saved marks that are off the grid are left out" {
 test "progress that can't be read is set aside, and isn't lost at the next save" {
   tab = open_tab("/")
   damaged = `{"sheets":{"spring-2":{"turns":[{"gate":0,"start":30,"hours":5}],"was_solved":true}}}`
-  tab.store(:local, "progress", damaged)
+  store_text(tab, damaged)
   tab.press_in(cell("Idris", 8), "x")
-  expect tab.count(css(".mark")) == 1 and tab.stored(:local, "progress.unread") == damaged
-}
-
-fn open_with(progress: Str) -> BrowserTab {
-  tab = open_blank_tab()
-  tab.store(:local, "progress", progress)
-  tab.visit("/")
-  tab
+  expect tab.count(css(".mark")) == 1 and set_aside(tab) == damaged
 }
 
 test "one damaged sheet opens blank, and the other is kept" {
@@ -94,7 +86,7 @@ test "one damaged sheet opens blank, and the other is kept" {
   expect tab.count(css("#gate-1-6 .mark-shut")) == 1
   tab.click("Previous puzzle")
   expect title(tab) == "No. 1 ✓" and row(tab, 1) == "..22...."
-  expect tab.stored(:local, "progress.unread") == damaged
+  expect set_aside(tab) == damaged
 }
 
 test "progress that's cut off starts afresh, and is set aside" {
@@ -102,7 +94,7 @@ test "progress that's cut off starts afresh, and is set aside" {
   tab = open_with(damaged)
   expect title(tab) == "No. 1" and tab.is_disabled("Start over")
   tab.press_in(cell("Idris", 8), "x")
-  expect tab.stored(:local, "progress.unread") == damaged
+  expect set_aside(tab) == damaged
 }
 
 // Opens each of the first three Springs, starting from the second.
@@ -132,17 +124,17 @@ test "however a sheet is damaged, just that one is lost, and the text is set asi
   }
 
   expect_kept(tab, faults.map(it => it is none))
-  expect tab.stored(:local, "progress.unread") == text
+  expect set_aside(tab) == text
 }
 
 test "a damaged sheet is set aside even if this tab hadn't heard of it, and stays there" {
   tab = open_tab("/")
   damaged = `{"sheets":{"spring-2":` + sound_sheet(2) + `,"spring-3":7}}`
-  tab.store(:local, "progress", damaged, is_heard: false)
+  store_text(tab, damaged, is_heard: false)
   tab.click("Next puzzle")
   tab.press_in(cell("Idris", 13), "x")
   expect title(tab) == "No. 2 ✓" and tab.count(css(".mark")) == 2
-  expect tab.stored(:local, "progress.unread") == damaged
+  expect set_aside(tab) == damaged
 }
 
 test "damaged text that couldn't be set aside at one save is set aside at the next" {
@@ -153,8 +145,8 @@ test "damaged text that couldn't be set aside at one save is set aside at the ne
   tab.set_storage_full(false)
   tab.press_in(cell("Idris", 13), "x")
   tab.reload()
-  expect tab.count(css(".mark")) == 3 and tab.stored(:local, "progress.unread") == damaged
-  expect not (tab.stored(:local, "progress") else "").contains("unread")
+  expect tab.count(css(".mark")) == 3 and set_aside(tab) == damaged
+  expect not (stored_text(tab) else "").contains("unread")
 }
 
 test "two tabs add to the same sheet, even in the middle of each other's turns" {
@@ -163,14 +155,6 @@ test "two tabs add to the same sheet, even in the middle of each other's turns" 
   pick(other, "Amina", 9, 13)
   one.click(cell("Idris", 9))
   expect row(one, 0) == "...22222" and row(other, 1) == "..22...."
-}
-
-// Another tab draws Amina's turn while this one is frozen, so this one isn't told.
-fn draw_unheard(tab: BrowserTab) {
-  var stored = json.decode<Progress>(tab.stored(:local, "progress") else "\{}")
-  turn = SavedTurn { gate: 0, start: 3, hours: 5 }
-  stored.sheets.get_or_insert("spring-1", SavedSheet {}).turns.push(turn)
-  tab.store(:local, "progress", json.encode(stored), is_heard: false)
 }
 
 test "a tab that missed another's turn doesn't erase it by drawing" {

@@ -1,5 +1,6 @@
 import test_tabs { css, open_tab }
-import ./playing { cell, counts, open_window, pick, remark, row, solve, tool }
+import ./testing/playing { cell, pick, remark, row, solve }
+import ./testing/windows { open_window }
 
 with test_tabs
 

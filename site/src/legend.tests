@@ -1,9 +1,9 @@
 import test_tabs { BrowserTab, css, open_tab }
 import ./checks/waterworks { hours_from_sluice, hours_to_gate }
 import ./map/geometry
-import ./playing { cell }
 import ./rules/lands { Channel }
-import ./scenes { Scene }
+import ./testing/playing { cell }
+import ./testing/scenes { Scene }
 
 with test_tabs
 

@@ -1,5 +1,7 @@
 import test_tabs { BrowserTab, css, open_tab }
-import ./playing { Pointer, cell, map_time, open_window, store_solved, title, tool }
+import ./testing/playing { cell, map_time, title, tool }
+import ./testing/saves { store, ticks_for, ticks_up_to }
+import ./testing/windows { Pointer, open_window }
 
 with test_tabs
 
@@ -21,7 +23,7 @@ fn expect_sizes_fit(tab: BrowserTab, width: Int, solved: Int) {
 
 test "on a phone, the sizes fit once a puzzle of each is solved" {
   tab = open_window(:finger, 390, 800)
-  store_solved(tab, 1)
+  store(tab, ticks_up_to(1))
   tab.visit("/?canal=valley-8")
   expect_sizes_fit(tab, 390, 1)
 }
@@ -31,7 +33,7 @@ test "however many are solved, the page fits every width, and shows each size an
   set_time_limit(120s)
   (tab, solved) =
     (open_window(each(Pointer.finger, Pointer.mouse), 360, 800), each(1, 10, 100, 1000, 9999))
-  store_solved(tab, solved)
+  store(tab, ticks_up_to(solved))
   tab.visit("/?canal=valley-{if solved == 9999 { 9999 } else { 8 }}")
   for width in [345, 360, 390, 480, 640, 641, 800, 993, 1216] {
     tab.resize(width, 800)
@@ -42,9 +44,7 @@ test "however many are solved, the page fits every width, and shows each size an
 test "a size's button opens its first unsolved puzzle afresh, unless that size is already open" {
   set_time_limit(120s)
   tab = open_tab("/")
-  ticks =
-    `"valley-1":{"was_solved":true},"valley-2":{"was_solved":true},"valley-4":{"was_solved":true}`
-  tab.store(:local, "progress", `{"sheets":{` + ticks + "}}")
+  store(tab, ticks_for(["valley-1", "valley-2", "valley-4"]))
   tab.visit("/?canal=valley-300")
   for target in ["Shut", cell("Amina", 12), cell("Reach A", 12), "Valley"] { tab.click(target) }
   expect tab.address() == "/?canal=valley-300" and tool(tab) == "Shut" and map_time(tab) == "12:00"
@@ -59,7 +59,7 @@ test "a size's button opens its first unsolved puzzle afresh, unless that size i
 test "the last puzzle has no next, and Next canal goes round to the first" {
   tab = open_tab("/")
   tab.set_reduced_motion(true)
-  tab.store(:local, "progress", `{"sheets":{"spring-1":{"was_solved":true}}}`)
+  store(tab, ticks_for(["spring-1"]))
   tab.visit("/?canal=spring-9999")
   expect title(tab) == "No. 9999" and tab.is_disabled("Next puzzle")
   while not tab.is_visible("Next canal") { tab.click(css(".next")) }

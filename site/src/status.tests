@@ -1,6 +1,8 @@
 import test_tabs { BrowserTab, css, open_tab }
-import ./playing { cell, pick, remark, row, solve }
-import ./scenes { Scene, letter }
+import ./rules/progress { Progress }
+import ./testing/playing { cell, pick, remark, row, solve }
+import ./testing/saves { draw_unheard, store }
+import ./testing/scenes { Scene, letter }
 
 with test_tabs
 
@@ -104,7 +106,7 @@ test "Start over's remark goes for good once another tab has changed the sheet" 
 test "Start over promises nothing if another tab has already cleared the sheet, unheard" {
   tab = open_tab("/")
   pick(tab, "Idris", 8, 9)
-  tab.store(:local, "progress", "\{}", is_heard: false)
+  store(tab, Progress {}, is_heard: false)
   tab.click("Start over")
   expect remark(tab) == opening and tab.is_disabled("Undo")
 }
@@ -112,8 +114,7 @@ test "Start over promises nothing if another tab has already cleared the sheet, 
 test "Start over's remark is gone on coming back to a tab that missed a change to its sheet" {
   tab = draw_and_start_over()
   tab.hide()
-  changed = `{"sheets":{"spring-1":{"turns":[{"gate":0,"start":3,"hours":5}]}}}`
-  tab.store(:local, "progress", changed, is_heard: false)
+  draw_unheard(tab)
   tab.show()
   expect row(tab, 0) == "...22222" and remark(tab).starts_with("Nothing spills so far.")
 }

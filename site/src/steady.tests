@@ -1,9 +1,7 @@
 import test_tabs { BrowserTab, css }
-import ./playing {
-  Pointer, cell, counts, middle, open_list, open_window, pick, press_at, reach_rows, remark, row,
-  scroll_to,
-}
-import ./scenes { Scene }
+import ./testing/playing { cell, counts, open_list, pick, reach_rows, remark, row }
+import ./testing/scenes { Scene }
+import ./testing/windows { Pointer, middle, open_window, press_at, scroll_to }
 
 with test_tabs
 

@@ -1,5 +1,5 @@
 import test_tabs { css, open_tab }
-import ./playing { cell, pick, row }
+import ./testing/playing { cell, pick, row }
 
 with test_tabs
 

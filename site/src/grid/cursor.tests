@@ -1,5 +1,6 @@
 import test_tabs { css, open_tab }
-import ../playing { cell, row }
+import ../testing/playing { cell, map_time, row }
+import ../testing/windows { open_window }
 
 with test_tabs
 
@@ -28,7 +29,7 @@ test "the arrows go on into the reaches, where Enter shows the hour on the map" 
   tab = open_tab("/")
   tab.focus(cell("Leila", 13))
   for key in ["right", "down", "enter"] { tab.press(key) }
-  expect tab.is_focused(cell("Reach A", 13)) and tab.texts(css(".timeline b")) == ["13:00"]
+  expect tab.is_focused(cell("Reach A", 13)) and map_time(tab) == "13:00"
 }
 
 test "Escape drops a turn that's half picked" {
@@ -49,8 +50,8 @@ test "the controls are explained in a dialog" {
 }
 
 test "the dialog explains the lists, and opens at its top on a phone" {
-  tab = open_tab("/")
-  tab.resize(390, 700)
+  tab = open_window(:mouse, 390, 700)
+  tab.visit("/")
   tab.click("Controls")
   expect tab.has_text(css("dialog"), "Press the count to open it")
   expect tab.bounding_box(css("dialog h2")).y >= 0.0

@@ -1,6 +1,7 @@
 import test_tabs { BrowserTab, css, open_blank_tab, open_tab }
-import ../scenes { Scene }
-import ../playing { amounts, cell, counts, open_list, pick, reach_rows, remark, row }
+import ../testing/playing { amounts, cell, counts, open_list, pick, reach_rows, remark, row, title }
+import ../testing/saves { open_with, set_aside, stored_text }
+import ../testing/scenes { Scene }
 
 with test_tabs
 
@@ -25,7 +26,7 @@ test "the switch folds the reaches with no gauge, and changes no count" {
   tab.click(switch)
   expect_rows(tab, "ABCDFI", "E, G, H and J")
   expect counts(tab) == [44, 32, 36, 20, 29, 16, 10, 11] and tab.is_disabled("Undo")
-  expect tab.stored(:local, "progress") is none
+  expect stored_text(tab) is none
   tab.click(switch)
   expect_rows(tab, "ABCDEFGHIJ", "")
 }
@@ -77,21 +78,19 @@ test "work that was saved before there was a switch opens, and the switch leaves
   saved =
     `{"last_opened":"spring-1","sheets":{"spring-1":{"turns":[{"gate":1,"start":4,"hours":2}],`
       + `"crossed":[{"gate":2,"start":3,"hours":4}],"was_solved":true}}}`
-  tab = open_blank_tab()
-  tab.store(:local, "progress", saved)
-  tab.visit("/")
+  tab = open_with(saved)
   for is_on in [false, true] {
     if is_on {
       tab.click(switch)
       tab.reload()
     }
 
-    expect tab.is_checked(switch) == is_on and tab.texts(css(".numbers b")) == ["No. 1 ✓"]
+    expect tab.is_checked(switch) == is_on and title(tab) == "No. 1 ✓"
     expect row(tab, 1) == "....22.." and counts(tab) == [2, 8, 5]
   }
 
   expect_rows(tab, "BCD", "A")
-  expect tab.stored(:local, "progress") == saved and tab.stored(:local, "progress.unread") is none
+  expect stored_text(tab) == saved and set_aside(tab) is none
 }
 
 test "tabs share the switch, and it costs the other tab neither its stroke nor its Undo" {

@@ -1,13 +1,12 @@
-import json
 import test_tabs { css, open_blank_tab, open_tab, wait }
 import ../checks/lists
 import ../checks/waterworks
-import ../playing {
-  Pointer, scroll_to, amounts, cell, counts, middle, open_list, open_window, pick, press_at, row,
-}
 import ../rules/progress { Progress }
 import ../rules/puzzles { Id, Level, Puzzle }
-import ../scenes { Scene, letter }
+import ../testing/playing { amounts, cell, counts, open_list, pick, row }
+import ../testing/saves { store }
+import ../testing/scenes { Scene, letter }
+import ../testing/windows { Pointer, middle, open_window, press_at, scroll_to }
 
 with test_tabs
 
@@ -63,7 +62,7 @@ test "whatever is on the sheet, every count and amount is the model's" {
   sheet = lists.scribbled(puzzle, seed, false)
   var saved = Progress {}
   saved.keep(id, sheet, false)
-  tab.store(:local, "progress", json.encode(saved))
+  store(tab, saved)
   tab.visit("/")
 
   left = List.filled_by(sheet.schedule.size, gate => lists.left(puzzle, sheet, gate))

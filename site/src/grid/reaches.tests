@@ -1,7 +1,7 @@
 import test_tabs { BoundingBox, BrowserTab, css, open_tab }
 import ../checks/waterworks
-import ../playing { cell, dotted, pick, remark }
-import ../scenes { Scene, letter }
+import ../testing/playing { cell, dotted, pick, remark }
+import ../testing/scenes { Scene, letter }
 
 with test_tabs
 

@@ -1,5 +1,7 @@
-import test_tabs { BrowserTab, css, open_blank_tab, open_tab }
-import ../playing { cell, counts, open_list, pick, row }
+import test_tabs { BrowserTab, css, open_tab }
+import ../rules/progress { SavedCrossing, SavedSheet }
+import ../testing/playing { cell, counts, open_list, pick, row, title }
+import ../testing/saves { one_sheet, open_with, set_aside, store }
 
 with test_tabs
 
@@ -109,32 +111,26 @@ test "one list is open at a time, until it's closed or another puzzle opens" {
 }
 
 test "work that was saved before there were lists opens, and a second tab sees its crossings" {
-  tab = open_blank_tab()
-  tab.store(
-    :local,
-    "progress",
+  tab = open_with(
     `{"last_opened":"spring-1","sheets":{"spring-1":{"turns":[{"gate":1,"start":2,"hours":2}],`
-      + `"marks":[{"cell":{"gate":0,"hour":2},"mark":"shut"}],"was_solved":true}}}`,
+      + `"marks":[{"cell":{"gate":0,"hour":2},"mark":"shut"}],"was_solved":true}}}`
   )
-  tab.visit("/")
   other = open_tab("/?canal=spring-1")
-  expect tab.texts(css(".numbers b")) == ["No. 1 ✓"] and row(tab, 1) == "..22...."
+  expect title(tab) == "No. 1 ✓" and row(tab, 1) == "..22...."
   expect tab.count(css("#gate-0-2 .mark-shut")) == 1 and counts(tab) == [1, 8, 6]
   open_list(tab, "Leila")
   tab.click("Cross off all 2 × 2h")
-  expect counts(other) == [1, 8, 2] and tab.stored(:local, "progress.unread") is none
+  expect counts(other) == [1, 8, 2] and set_aside(tab) is none
 }
 
 test "a tab that missed another's crossings keeps them, and does what its button said" {
   tab = open_tab("/")
   open_list(tab, "Idris")
-  crossed = `{"gate":1,"start":2,"hours":2},{"gate":2,"start":3,"hours":4}`
-  tab.store(
-    :local,
-    "progress",
-    `{"sheets":{"spring-1":{"crossed":[` + crossed + "]}}}",
-    is_heard: false,
-  )
+  crossed: List<SavedCrossing> = [
+    SavedCrossing { gate: 1, start: 2, hours: 2 },
+    SavedCrossing { gate: 2, start: 3, hours: 4 },
+  ]
+  store(tab, one_sheet("spring-1", SavedSheet { crossed }), is_heard: false)
   (label, left) = each(("Cross off 2 × 2h from 8:00", 7), ("Cross off all 1 × 4h", 4))
   tab.click(label)
   tab.reload()

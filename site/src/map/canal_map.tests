@@ -1,5 +1,5 @@
 import test_tabs { css, open_tab, wait }
-import ../playing { cell, map_time, pick, solve }
+import ../testing/playing { cell, map_time, pick, solve }
 
 with test_tabs
 
@@ -16,7 +16,7 @@ test "the map plays a new turn as far as its spill, and stops there" {
   pick(tab, "Idris", 8, 9)
   pick(tab, "Leila", 10, 11)
   wait(4s)
-  expect tab.texts(css(".timeline b")) == ["8:00"] and tab.texts(css(".sign.over")) == ["C 4/2"]
+  expect map_time(tab) == "8:00" and tab.texts(css(".sign.over")) == ["C 4/2"]
 
   // C runs from (-58, 90) to (58, 90), and sags by 6.5.
   expect tab.attribute(css(".spill"), "transform") == "translate(0.0 96.5)"
@@ -58,7 +58,7 @@ test "solving plays the whole day, which can be run again and paused" {
   wait(2s)
   tab.click("Pause")
   wait(2s)
-  expect tab.texts(css(".timeline b")) == ["8:00"]
+  expect map_time(tab) == "8:00"
 }
 
 test "with animations off, the map goes straight to a new turn's spill" {
@@ -75,7 +75,7 @@ test "a new turn is played to its own end, past a spill that it has no part in" 
   pick(tab, "Amina", 8, 9)
   pick(tab, "Idris", 11, 12)
   wait(5s)
-  expect tab.texts(css(".timeline b")) == ["13:00"]
+  expect map_time(tab) == "13:00"
 }
 
 test "in a fork, one reach's gauge doesn't cover the other's sign" {

@@ -2,7 +2,7 @@
 import test_tabs { BrowserTab, css }
 import ../checks/waterworks
 import ../rules/lands { Tile }
-import ../scenes { Scene, letter }
+import ../testing/scenes { Scene, letter }
 import ./geometry
 
 with test_tabs

@@ -1,7 +1,10 @@
 import test_tabs { css, open_tab, wait }
 import ../checks/waterworks
-import ../playing { cell, counts, open_list, pick, remark, row, solve }
+import ../rules/progress { SavedCrossing, SavedSheet, SavedTurn }
 import ../rules/puzzles { Level, Puzzle }
+import ../testing/playing { cell, counts, open_list, pick, remark, row, solve, title }
+import ../testing/saves { one_sheet, store, stored_text }
+import ../testing/windows { open_window }
 
 with test_tabs
 
@@ -76,7 +79,7 @@ test "a double click on the last hint doesn't skip the ending" {
   tab = open_tab("/")
   for _ in 0..9 { tab.click(css(".next")) }
   tab.double_click("Fill it in")
-  expect tab.texts(css(".numbers b")) == ["No. 1 ✓"]
+  expect title(tab) == "No. 1 ✓"
 }
 
 test "a double click on Hint points out a wrong turn, and doesn't clear it" {
@@ -94,10 +97,10 @@ test "a double click only changes the sheet if the button said that it would" {
   tab.right_click(cell("Leila", 9))
   var seen = Set<Text>()
   while not tab.is_visible("Next canal") {
-    (label, before) = (tab.texts(css(".next"))[0], tab.stored(:local, "progress"))
+    (label, before) = (tab.texts(css(".next"))[0], stored_text(tab))
     seen.add(label)
     tab.double_click(label)
-    expect (tab.stored(:local, "progress") == before) == (label is "Hint" | "Go on")
+    expect (stored_text(tab) == before) == (label is "Hint" | "Go on")
     expect tab.address() == "/?canal=spring-1"
     wait(1s)
   }
@@ -215,16 +218,18 @@ test "Back and Note it work by keyboard after the first page, and noting is one 
 test "Note it keeps a crossing that this tab hadn't seen, and notes nothing for a stale hint" {
   tab = open_tab("/")
   for label in ["Hint", "Go on"] { tab.click(label) }
-  (field, left) = each(("crossed", [1, 7, 6]), ("turns", [2, 8, 6]))
-  unseen = `{"sheets":{"spring-1":{"` + field + `":[{"gate":1,"start":2,"hours":2}]}}}`
-  tab.store(:local, "progress", unseen, is_heard: false)
+  (unseen, left) = each(
+    (SavedSheet { crossed: [SavedCrossing { gate: 1, start: 2, hours: 2 }] }, [1, 7, 6]),
+    (SavedSheet { turns: [SavedTurn { gate: 1, start: 2, hours: 2 }] }, [2, 8, 6]),
+  )
+  store(tab, one_sheet("spring-1", unseen), is_heard: false)
   tab.click("Note it")
   expect counts(tab) == left
 }
 
 test "no button moves into Back's place when it goes" {
-  tab = open_tab("/")
-  tab.resize(each(1280, 390), 800)
+  tab = open_window(:mouse, each(1280, 390), 800)
+  tab.visit("/")
   for label in ["Hint", "Go on"] { tab.click(label) }
   back = tab.bounding_box("Back")
   tab.click("Back")

@@ -1,57 +1,11 @@
-// Steps that the page's tests share. Most of them play the first puzzle, which is this one:
+// Plays the page, and reads it back. Most tests play the first puzzle, which is this one:
 //
 //   sluice ─A(4)─┬─B(2)─ Amina, 10
 //                └─C(2)─┬─ Idris, 4
 //                       └─D(2)─ Leila, 4
 //
 // B read 0 at 7:00, D read 2 at 8:00, and C read 2 at 9:00.
-import test_tabs { BoundingBox, BrowserTab, css, open_blank_tab }
-
-pub type Pointer = mouse | finger
-
-// A tab with no page in it yet.
-pub fn open_window(pointer: Pointer, width: Int, height: Int) -> BrowserTab {
-  tab = open_blank_tab()
-  if pointer == :finger { tab.add_touch_screen() }
-  tab.resize(width, height)
-  tab
-}
-
-// Gives numbers 1 to `count` of every size their ticks.
-pub fn store_solved(tab: BrowserTab, count: Int) {
-  var sheets = List<Text>()
-  for level in ["spring", "hamlet", "village", "valley"] {
-    for number in 1..=count {
-      sheets.push(`"` + "{level}-{number}" + `":{"was_solved":true}`)
-    }
-  }
-
-  tab.store(:local, "progress", `{"sheets":{` + sheets.join(",") + "}}")
-}
-
-pub fn middle(box: BoundingBox) -> (F64, F64) {
-  (box.x + box.width / 2.0, box.y + box.height / 2.0)
-}
-
-// Scrolls until the target is `y` pixels from the window's top, or the page can go no further.
-pub fn scroll_to(tab: BrowserTab, target: Str, y: F64) {
-  page = tab.bounding_box(css(".page"))
-  tab.point_at(css(".page"), 1.0, 1.0 - page.y)
-  tab.scroll_by(css(".page"), 0.0, tab.bounding_box(target).y - y)
-}
-
-// Presses a point of the window, whatever is there by now.
-pub fn press_at(tab: BrowserTab, pointer: Pointer, x: F64, y: F64) {
-  page = tab.bounding_box(css(".page"))
-  if pointer == :finger {
-    tab.finger_down(css(".page"), x - page.x, y - page.y)
-    tab.finger_up()
-  } else {
-    tab.point_at(css(".page"), x - page.x, y - page.y)
-    tab.pointer_down()
-    tab.pointer_up()
-  }
-}
+import test_tabs { BrowserTab, css }
 
 pub fn cell(name: Str, hour: Int) -> Text { css("[aria-label='{name} at {hour}:00']") }
 

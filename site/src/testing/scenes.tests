@@ -1,10 +1,12 @@
 // Sheets for the page's tests to read back, at each size, with what the model says should show.
 import random
 import test_tabs { BrowserTab, open_blank_tab }
-import ./checks/waterworks
-import ./rules/puzzles { Id, Puzzle }
-import ./rules/turns { Turn }
-import ./rules/villages { Schedule }
+import ../checks/waterworks
+import ../rules/progress { SavedSheet, SavedTurn }
+import ../rules/puzzles { Id, Puzzle }
+import ../rules/turns { Turn }
+import ../rules/villages { Schedule }
+import ./saves { one_sheet, store }
 
 // In a rush, everyone's water leaves at dawn, which makes the most spills and the largest convoys.
 // In a flood, every whole share leaves in one hour, which makes the largest figures.
@@ -58,19 +60,13 @@ fn planned(plan: Plan, puzzle: Puzzle, gate: Size) -> Turn? {
 pub fn Scene.open(self) -> BrowserTab { @open_in(open_blank_tab()) }
 
 pub fn Scene.open_in(self, tab: BrowserTab) -> BrowserTab {
-  var turns = List<Text>()
+  var sheet = SavedSheet {}
   for gate, entry in @schedule {
     turn = entry else continue
-    turns.push(
-      `{"gate":` + "{gate}" + `,"start":` + "{turn.start}" + `,"hours":` + "{turn.hours}" + "}"
-    )
+    sheet.turns.push(SavedTurn { gate, start: turn.start, hours: turn.hours })
   }
 
-  tab.store(
-    :local,
-    "progress",
-    `{"sheets":{"` + @id.text() + `":{"turns":[` + turns.join(",") + "]}}}",
-  )
+  store(tab, one_sheet(@id.text(), sheet))
   tab.visit("/?canal={@id.text()}")
   tab
 }
