@@ -1,10 +1,9 @@
+// Tests of the page as a whole, and above all that it fits the window.
 import test_tabs { BrowserTab, css, open_tab }
-import ./checks/lists
-import ./rules/puzzles { Id, Puzzle }
-import ./testing/playing { amounts, cell, counts, open_list, reach_rows, remark }
+import ./testing/playing { amounts, cell, open_list, reach_rows, remark }
 import ./testing/saves { store, ticks_up_to }
 import ./testing/scenes { Scene }
-import ./testing/windows { Pointer, open_window }
+import ./testing/windows { Pointer, open_window, press }
 
 with test_tabs
 
@@ -73,18 +72,44 @@ fn expect_clear_notes(tab: BrowserTab) {
   }
 }
 
-test "a Valley's grid, tracing sentence and amounts fit a laptop, beside an open list" {
+// No list is longer than Amina's in Valley 7.
+test "a Valley fits a laptop or a tablet beside the longest list, folded or not" {
   set_time_limit(120s)
+  (pointer, width, solved) = each(
+    (Pointer.mouse, 1280, 0),
+    (Pointer.mouse, 1265, 0),
+    (Pointer.finger, 1280, 0),
+    (Pointer.finger, 1280, 100),
+    (Pointer.finger, 1280, 1000),
+  )
+  tab = open_window(pointer, width, 800)
+  store(tab, ticks_up_to(solved))
+  tab.visit("/?canal=valley-7")
+  press(tab, pointer, "Amina: 44 left")
+  for is_folded in [false, true] {
+    if is_folded { press(tab, pointer, "Fewer rows") }
+    if pointer == :finger { tab.tap(cell("Reach A", 12)) } else { tab.hover(cell("Reach A", 12)) }
+    expect reach_rows(tab) == if is_folded { "ABCDFI" } else { "ABCDEFGHIJ" }
+    expect tab.is_visible("Folded: E, G, H and J") == is_folded
 
-  // No list is longer than the first of these, and none has more flows than the second.
-  (number, hour, first, last) =
-    each((7, 12, "0, 1, 2, 3 or 6", some("0, 1 or 2")), (16, 6, "0, 1, 2, 3, 4 or 6", none))
+    (sentence, shown) = (tab.texts(css(".legend p")).join(""), amounts(tab))
+    expect sentence.starts_with("You send 0 down reach A at 12:00")
+    expect sentence.ends_with("and Tariq at 17:00.")
+    expect shown[0] == "0, 1, 2, 3 or 6" and shown[7] == "0, 1 or 2" and not shown.has("")
+    expect tab.count(css(".amounts")) == 8
+    expect_on_laptop(tab, ".fold, .folded, .line, .legend p, .amounts, .turn-list")
+    expect_clear_notes(tab)
+  }
+}
+
+// No list has more flows than Amina's in Valley 16.
+test "a Valley fits a laptop beside the list with the most flows" {
+  set_time_limit(120s)
   tab = open_window(:mouse, each(1280, 1265), 800)
-  tab.visit("/?canal=valley-{number}")
+  tab.visit("/?canal=valley-16")
   open_list(tab, "Amina")
-  tab.hover(cell("Reach A", hour))
-  shown = amounts(tab)
-  expect shown[0] == first and (last is none or shown[7] == last) and not shown.has("")
+  tab.hover(cell("Reach A", 6))
+  expect amounts(tab)[0] == "0, 1, 2, 3, 4 or 6" and not amounts(tab).has("")
   expect_on_laptop(tab, ".line, .legend p, .amounts, .turn-list")
   expect_clear_notes(tab)
 }
@@ -102,86 +127,6 @@ test "in every size of puzzle and window, the largest amounts are clear of the r
     if width == 1265 { expect_on_laptop(tab, ".line, .legend p, .amounts") }
     expect_clear_notes(tab)
   }
-}
-
-test "with the switch off or on, a Valley fits a laptop beside an open list" {
-  set_time_limit(120s)
-  tab = open_window(:mouse, each(1280, 1265), 800)
-  tab.visit("/?canal=valley-7")
-  open_list(tab, "Amina")
-  for is_on in [false, true] {
-    if is_on { tab.click("Fewer rows") }
-    tab.hover(cell("Reach A", 12))
-    expect tab.count(css(".amounts")) == 8 and tab.is_visible("Folded: E, G, H and J") == is_on
-    expect_on_laptop(tab, ".fold, .folded, .line, .legend p, .amounts")
-    expect_clear_notes(tab)
-  }
-}
-
-test "on a tablet, a Valley fits beside an open list, with none solved or many" {
-  set_time_limit(120s)
-  tab = open_window(:finger, 1280, 800)
-  store(tab, ticks_up_to(each(0, 100, 1000)))
-  tab.visit("/?canal=valley-7")
-  tab.tap("Amina: 44 left")
-  for rows in ["ABCDEFGHIJ", "ABCDFI"] {
-    tab.tap(cell("Reach A", 12))
-    sentence = tab.texts(css(".legend p")).join("")
-    expect sentence.starts_with("You send 0 down reach A at 12:00")
-    expect sentence.ends_with("and Tariq at 17:00.")
-    expect reach_rows(tab) == rows and tab.count(css(".amounts")) == 8
-    expect_on_laptop(tab, ".fold, .folded, .line, .legend p, .amounts")
-    expect_clear_notes(tab)
-    tab.tap("Fewer rows")
-  }
-}
-
-// So whatever fits with every row also fits with any of them folded.
-test "in every size and window, the switch has room, and its line takes less than one row" {
-  set_time_limit(120s)
-  tab = open_tab("/?canal={each("spring-1", "hamlet-5", "village-2", "valley-301")}")
-  for width in [1265, 1000, 600, 360] {
-    tab.resize(width, 800)
-    (rows, height) = (reach_rows(tab).size, tab.bounding_box(css(".desk")).height)
-    row_height = tab.bounding_box(css(".reach-0")).height
-    tab.click("Fewer rows")
-    freed = F64(rows - reach_rows(tab).size) * row_height
-    expect freed > 0.0 and tab.bounding_box(css(".desk")).height < height - freed + row_height
-
-    (switch, heading) = (tab.bounding_box(css(".fold")), tab.bounding_box(css(".hours:has(.fold)")))
-    expect switch.x + switch.width <= heading.x + heading.width + 0.5
-    expect not tab.bounding_boxes(css(".hour, .cell, .count, .tail")).any(it => it.overlaps(switch))
-    line = tab.bounding_box(css(".folded"))
-    expect not tab.bounding_boxes(css(".fold label, .cell, .legend")).any(it => it.overlaps(line))
-    tab.click("Fewer rows")
-  }
-}
-
-test "on a phone, a tap folds the rows, and the line can be read whole" {
-  tab = open_window(:finger, 390, 800)
-  tab.visit("/?canal=valley-8")
-  tab.tap("Fewer rows")
-  expect tab.is_checked("Fewer rows") and tab.is_visible("Folded: C, D, F, G, H, I and J")
-  line = tab.bounding_box(css(".folded"))
-  expect line.x >= 0.0 and line.x + line.width <= 390.0
-  expect line.y >= 0.0 and line.y + line.height <= 800.0
-  expect not tab.overflows_horizontally(css(".folded"))
-  expect not tab.overflows_horizontally(css("html"))
-}
-
-test "on a phone, each turn of the longest list can be reached and crossed off" {
-  set_time_limit(120s)
-  tab = open_window(:mouse, 390, 800)
-  tab.visit("/?canal=valley-7")
-  open_list(tab, "Amina")
-  heading = tab.bounding_box(css(".turn-list h2"))
-  expect heading.y >= 0.0 and heading.y + heading.height <= 800.0
-  for at, turn in lists.possible(Puzzle(Id { level: :valley, number: 7 }), 0) {
-    tab.click("Cross off {turn.flow} × {turn.hours}h from {turn.start + 6}:00")
-    expect counts(tab)[0] == 43 - at
-  }
-
-  expect counts(tab)[0] == 0 and not tab.overflows_horizontally(css("html"))
 }
 
 test "the longest hint of any Valley doesn't push the grid down a laptop's window" {

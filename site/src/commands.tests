@@ -43,3 +43,12 @@ test "Escape drops a half-picked turn, then puts the hint away, and then closes 
   tab.press("escape")
   expect tab.count(css(".turn-list, .flowing")) == 0
 }
+
+test "Escape drops a turn that's half picked" {
+  tab = open_tab("/")
+  tab.focus(cell("Idris", 8))
+  for key in ["enter", "right"] { tab.press(key) }
+  expect row(tab, 1) == "..22...."
+  tab.press("escape")
+  expect row(tab, 1) == "........"
+}

@@ -25,18 +25,6 @@ test "a link opens its puzzle, and a broken one opens the first" {
   expect broken.texts(css(".share")) == ["10", "4", "4"]
 }
 
-test "a puzzle that's solved twice counts once, and stays solved" {
-  tab = open_tab("/")
-  solve(tab)
-  solve(tab)
-  expect tab.texts(css(".badge")) == ["1"]
-  tab.click("Next canal")
-  expect title(tab) == "No. 2"
-  tab.click("Previous puzzle")
-  tab.click("Clear Idris's turn")
-  expect title(tab) == "No. 1 ✓" and not tab.is_visible("Next canal")
-}
-
 test "a half-picked turn doesn't follow the player to a smaller canal" {
   tab = open_tab("/?canal=valley-1")
   tab.click(cell("Tariq", 19))
@@ -206,4 +194,38 @@ test "when the browser stops saving, an edit doesn't go back to the last sheet t
   for hour in [9, 10, 11] { tab.press_in(cell("Idris", hour), "x") }
   tab.click("Undo")
   expect tab.count(css(".mark")) == 3
+}
+
+test "undo reaches neither another puzzle nor another tab's work" {
+  (one, other) = (open_tab("/"), open_tab("/"))
+  pick(one, "Idris", 8, 9)
+  pick(other, "Amina", 9, 13)
+  expect one.is_disabled("Undo") and not other.is_disabled("Undo")
+  other.click("Next puzzle")
+  expect other.is_disabled("Undo")
+}
+
+test "Start over can still be undone after another tab has opened a puzzle" {
+  (one, other) = (open_tab("/"), open_tab("/?canal=hamlet-1"))
+  pick(one, "Idris", 8, 9)
+  one.click("Start over")
+  other.click("Next puzzle")
+  one.click("Undo")
+  expect row(one, 1) == "..22...."
+}
+
+test "Undo and Redo last until another tab changes this very sheet" {
+  set_time_limit(120s)
+  (one, other) = (open_tab("/?canal=spring-1"), open_tab("/?canal=spring-2"))
+  for hour in [9, 10] { one.press_in(cell("Amina", hour), "x") }
+  one.click("Undo")
+
+  is_same_puzzle = each(false, true)
+  other.click(if is_same_puzzle { "Previous puzzle" } else { "Next puzzle" })
+  keys: List<Text> = each([], ["delete"], ["x"], ["enter", "enter"])
+  for key in keys { other.press_in(cell("Idris", 13), key) }
+
+  // Idris has no turn to delete.
+  is_changed = is_same_puzzle and not keys.is_empty() and keys != ["delete"]
+  expect one.is_disabled("Undo") == is_changed and one.is_disabled("Redo") == is_changed
 }

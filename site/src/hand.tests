@@ -1,5 +1,5 @@
 import test_tabs { css, open_tab }
-import ./testing/playing { cell, pick, remark, row, solve }
+import ./testing/playing { cell, pick, remark, row }
 import ./testing/windows { open_window }
 
 with test_tabs
@@ -84,14 +84,6 @@ test "a drag follows only the finger that began it, wherever another one lands" 
   expect row(tab, 1) == "..1111.." and tab.count(css(".flowing")) == 4
 }
 
-test "only the schedule that meets the gauges wins" {
-  tab = open_tab("/")
-  solve(tab)
-  expect remark(tab).ends_with("The schedule is rebuilt!")
-  pick(tab, "Amina", 8, 12)
-  expect remark(tab) == "The gauge on reach B read 0 at 7:00, but your schedule sends 2."
-}
-
 test "by touch, two taps in a row draw a turn, in place of the one that was there" {
   tab = open_window(:finger, 1280, 800)
   tab.visit("/")
@@ -101,4 +93,17 @@ test "by touch, two taps in a row draw a turn, in place of the one that was ther
   expect row(tab, 1) == "..22...." and tab.texts(css(".sum span")) == ["2 × 2h"]
   tab.tap("Undo")
   expect row(tab, 1) == "....22.."
+}
+
+test "pencil marks move no water, rub out, and outlast a reload" {
+  tab = open_tab("/")
+  tab.click("Shut")
+  tab.drag(cell("Idris", 8), cell("Idris", 10))
+  tab.click(cell("Idris", 9))
+  tab.click("Open")
+  tab.click(cell("Idris", 10))
+  tab.right_click(cell("Leila", 13))
+  tab.reload()
+  expect tab.count(css(".mark")) == 3 and tab.count(css(".flowing")) == 0
+  expect tab.count(css("#gate-1-2 .mark-shut, #gate-1-4 .mark-open, #gate-2-7 .mark-shut")) == 3
 }

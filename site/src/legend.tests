@@ -103,3 +103,20 @@ test "however the player points at a cell and leaves it, the hint's own trace co
 
   expect tab.count(css("#reach-1-1.traced")) == 1
 }
+
+test "pointing at a cell traces its water" {
+  tab = open_tab("/")
+  tab.hover(cell("Reach C", 9))
+  expect tab.texts(css(".legend")) == [
+    "You send 0 down reach C at 9:00, and its gauge read 2. "
+      + "Water here can go to Idris at 10:00 and Leila at 11:00.",
+  ]
+  expect tab.count(css(".cell.traced")) == 3 and tab.count(css(".bank.traced")) == 1
+  expect tab.count(css("#gate-1-4.traced, #gate-2-5.traced")) == 2
+  tab.hover(cell("Leila", 12))
+  expect tab.is_visible(
+    "To get to Leila at 12:00, water passes A at 9:00, C at 10:00 and D at 11:00."
+  )
+  expect tab.count(css(".cell.traced")) == 4 and tab.count(css(".bank.traced")) == 3
+  expect tab.count(css("#reach-0-3.traced, #reach-2-4.traced, #reach-3-5.traced")) == 3
+}

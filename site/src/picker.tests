@@ -1,5 +1,5 @@
 import test_tabs { BrowserTab, css, open_tab }
-import ./testing/playing { cell, map_time, title, tool }
+import ./testing/playing { cell, map_time, solve, title, tool }
 import ./testing/saves { store, ticks_for, ticks_up_to }
 import ./testing/windows { Pointer, open_window }
 
@@ -66,4 +66,16 @@ test "the last puzzle has no next, and Next canal goes round to the first" {
   expect tab.texts(css("[aria-label='Spring'] .badge")) == ["2"]
   tab.click("Next canal")
   expect title(tab) == "No. 1 ✓" and tab.address() == "/?canal=spring-1"
+}
+
+test "a puzzle that's solved twice counts once, and stays solved" {
+  tab = open_tab("/")
+  solve(tab)
+  solve(tab)
+  expect tab.texts(css(".badge")) == ["1"]
+  tab.click("Next canal")
+  expect title(tab) == "No. 2"
+  tab.click("Previous puzzle")
+  tab.click("Clear Idris's turn")
+  expect title(tab) == "No. 1 ✓" and not tab.is_visible("Next canal")
 }

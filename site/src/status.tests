@@ -1,8 +1,9 @@
-import test_tabs { BrowserTab, css, open_tab }
+import test_tabs { BrowserTab, css, open_tab, wait }
 import ./rules/progress { Progress }
-import ./testing/playing { cell, pick, remark, row, solve }
-import ./testing/saves { draw_unheard, store }
+import ./testing/playing { cell, pick, remark, row, solve, title }
+import ./testing/saves { draw_unheard, store, stored_text }
 import ./testing/scenes { Scene, letter }
+import ./testing/windows { open_window }
 
 with test_tabs
 
@@ -153,4 +154,54 @@ test "from the first hint to the last, the desk speaks of gauges just when the p
     if tab.is_visible("Next canal") { break }
     tab.click(css(".next"))
   }
+}
+
+test "only the schedule that meets the gauges wins" {
+  tab = open_tab("/")
+  solve(tab)
+  expect remark(tab).ends_with("The schedule is rebuilt!")
+  pick(tab, "Amina", 8, 12)
+  expect remark(tab) == "The gauge on reach B read 0 at 7:00, but your schedule sends 2."
+}
+
+test "a double click on the last hint doesn't skip the ending" {
+  tab = open_tab("/")
+  for _ in 0..9 { tab.click(css(".next")) }
+  tab.double_click("Fill it in")
+  expect title(tab) == "No. 1 ✓"
+}
+
+test "a double click on Hint points out a wrong turn, and doesn't clear it" {
+  tab = open_tab("/")
+  pick(tab, "Idris", 8, 9)
+  tab.double_click("Hint")
+  expect row(tab, 1) == "..22...." and tab.is_visible("Clear it")
+}
+
+test "a double click only changes the sheet if the button said that it would" {
+  set_time_limit(120s)
+  tab = open_tab("/")
+  tab.set_reduced_motion(true)
+  pick(tab, "Idris", 8, 9)
+  tab.right_click(cell("Leila", 9))
+  var seen = Set<Text>()
+  while not tab.is_visible("Next canal") {
+    (label, before) = (tab.texts(css(".next"))[0], stored_text(tab))
+    seen.add(label)
+    tab.double_click(label)
+    expect (stored_text(tab) == before) == (label is "Hint" | "Go on")
+    expect tab.address() == "/?canal=spring-1"
+    wait(1s)
+  }
+
+  expect seen == Set.of(["Hint", "Go on", "Clear it", "Rub it out", "Fill it in"])
+}
+
+test "no button moves into Back's place when it goes" {
+  tab = open_window(:mouse, each(1280, 390), 800)
+  tab.visit("/")
+  for label in ["Hint", "Go on"] { tab.click(label) }
+  back = tab.bounding_box("Back")
+  tab.click("Back")
+  expect not tab.bounding_boxes(css(".remark button")).any(box => box.overlaps(back))
 }

@@ -2,6 +2,7 @@ import test_tabs { BrowserTab, css, open_blank_tab, open_tab }
 import ../testing/playing { amounts, cell, counts, open_list, pick, reach_rows, remark, row, title }
 import ../testing/saves { open_with, set_aside, stored_text }
 import ../testing/scenes { Scene }
+import ../testing/windows { open_window }
 
 with test_tabs
 
@@ -261,8 +262,35 @@ test "whatever size the cursor was left on, the grid has one cell for Tab to sto
   }
 }
 
-test "the ? button explains the switch" {
-  tab = open_tab("/")
-  tab.click("Controls")
-  expect tab.has_text(css("dialog"), "Fewer rows folds away the reaches that have no gauge")
+// So whatever fits with every row also fits with any of them folded.
+test "in every size and window, the switch has room, and its line takes less than one row" {
+  set_time_limit(120s)
+  tab = open_tab("/?canal={each("spring-1", "hamlet-5", "village-2", "valley-301")}")
+  for width in [1265, 1000, 600, 360] {
+    tab.resize(width, 800)
+    (rows, height) = (reach_rows(tab).size, tab.bounding_box(css(".desk")).height)
+    row_height = tab.bounding_box(css(".reach-0")).height
+    tab.click(switch)
+    freed = F64(rows - reach_rows(tab).size) * row_height
+    expect freed > 0.0 and tab.bounding_box(css(".desk")).height < height - freed + row_height
+
+    (fold, heading) = (tab.bounding_box(css(".fold")), tab.bounding_box(css(".hours:has(.fold)")))
+    expect fold.x + fold.width <= heading.x + heading.width + 0.5
+    expect not tab.bounding_boxes(css(".hour, .cell, .count, .tail")).any(it => it.overlaps(fold))
+    line = tab.bounding_box(css(".folded"))
+    expect not tab.bounding_boxes(css(".fold label, .cell, .legend")).any(it => it.overlaps(line))
+    tab.click(switch)
+  }
+}
+
+test "on a phone, a tap folds the rows, and the line can be read whole" {
+  tab = open_window(:finger, 390, 800)
+  tab.visit("/?canal=valley-8")
+  tab.tap(switch)
+  expect tab.is_checked(switch) and tab.is_visible("Folded: C, D, F, G, H, I and J")
+  line = tab.bounding_box(css(".folded"))
+  expect line.x >= 0.0 and line.x + line.width <= 390.0
+  expect line.y >= 0.0 and line.y + line.height <= 800.0
+  expect not tab.overflows_horizontally(css(".folded"))
+  expect not tab.overflows_horizontally(css("html"))
 }

@@ -1,6 +1,6 @@
 import test_tabs { BoundingBox, BrowserTab, css, open_tab }
 import ../checks/waterworks
-import ../testing/playing { cell, dotted, pick, remark }
+import ../testing/playing { dotted, pick, remark }
 import ../testing/scenes { Scene, letter }
 
 with test_tabs
@@ -39,23 +39,6 @@ test "a clash is shown upstream, at the hour when the two waters meet" {
   expect tab.attribute(css(".clash"), "aria-label") == "Reach C at 8:00"
   expect remark(tab)
     == "Reach C spills at 8:00. It holds 2, but is sent 2 for Idris and 2 for Leila."
-}
-
-test "pointing at a cell traces its water" {
-  tab = open_tab("/")
-  tab.hover(cell("Reach C", 9))
-  expect tab.texts(css(".legend")) == [
-    "You send 0 down reach C at 9:00, and its gauge read 2. "
-      + "Water here can go to Idris at 10:00 and Leila at 11:00.",
-  ]
-  expect tab.count(css(".cell.traced")) == 3 and tab.count(css(".bank.traced")) == 1
-  expect tab.count(css("#gate-1-4.traced, #gate-2-5.traced")) == 2
-  tab.hover(cell("Leila", 12))
-  expect tab.is_visible(
-    "To get to Leila at 12:00, water passes A at 9:00, C at 10:00 and D at 11:00."
-  )
-  expect tab.count(css(".cell.traced")) == 4 and tab.count(css(".bank.traced")) == 3
-  expect tab.count(css("#reach-0-3.traced, #reach-2-4.traced, #reach-3-5.traced")) == 3
 }
 
 fn expect_layers(tab: BrowserTab, cell_id: Str, flows: [Int], capacity: Int) {

@@ -1,7 +1,10 @@
 import test_tabs { BrowserTab, css, open_tab }
+import ../checks/lists
 import ../rules/progress { SavedCrossing, SavedSheet }
+import ../rules/puzzles { Id, Puzzle }
 import ../testing/playing { cell, counts, open_list, pick, row, title }
 import ../testing/saves { one_sheet, open_with, set_aside, store }
+import ../testing/windows { open_window }
 
 with test_tabs
 
@@ -135,4 +138,19 @@ test "a tab that missed another's crossings keeps them, and does what its button
   tab.click(label)
   tab.reload()
   expect counts(tab) == [2, left, 5]
+}
+
+test "on a phone, each turn of the longest list can be reached and crossed off" {
+  set_time_limit(120s)
+  tab = open_window(:mouse, 390, 800)
+  tab.visit("/?canal=valley-7")
+  open_list(tab, "Amina")
+  heading = tab.bounding_box(css(".turn-list h2"))
+  expect heading.y >= 0.0 and heading.y + heading.height <= 800.0
+  for at, turn in lists.possible(Puzzle(Id { level: :valley, number: 7 }), 0) {
+    tab.click("Cross off {turn.flow} × {turn.hours}h from {turn.start + 6}:00")
+    expect counts(tab)[0] == 43 - at
+  }
+
+  expect counts(tab)[0] == 0 and not tab.overflows_horizontally(css("html"))
 }

@@ -22,6 +22,10 @@ pub fn scroll_to(tab: BrowserTab, target: Str, y: F64) {
   tab.scroll_by(css(".page"), 0.0, tab.bounding_box(target).y - y)
 }
 
+pub fn press(tab: BrowserTab, pointer: Pointer, target: Str) {
+  if pointer == :finger { tab.tap(target) } else { tab.click(target) }
+}
+
 // Presses a point of the window, whatever is there by now.
 pub fn press_at(tab: BrowserTab, pointer: Pointer, x: F64, y: F64) {
   page = tab.bounding_box(css(".page"))

@@ -1,10 +1,9 @@
-import test_tabs { css, open_tab, wait }
+import test_tabs { css, open_tab }
 import ../checks/waterworks
 import ../rules/progress { SavedCrossing, SavedSheet, SavedTurn }
 import ../rules/puzzles { Level, Puzzle }
-import ../testing/playing { cell, counts, open_list, pick, remark, row, solve, title }
-import ../testing/saves { one_sheet, store, stored_text }
-import ../testing/windows { open_window }
+import ../testing/playing { cell, counts, open_list, pick, remark, row, solve }
+import ../testing/saves { one_sheet, store }
 
 with test_tabs
 
@@ -73,39 +72,6 @@ test "a hint stays through penciling, but not through Escape or a change of puzz
   tab.click("Hint")
   tab.click("Next puzzle")
   expect not tab.is_visible("Go on")
-}
-
-test "a double click on the last hint doesn't skip the ending" {
-  tab = open_tab("/")
-  for _ in 0..9 { tab.click(css(".next")) }
-  tab.double_click("Fill it in")
-  expect title(tab) == "No. 1 ✓"
-}
-
-test "a double click on Hint points out a wrong turn, and doesn't clear it" {
-  tab = open_tab("/")
-  pick(tab, "Idris", 8, 9)
-  tab.double_click("Hint")
-  expect row(tab, 1) == "..22...." and tab.is_visible("Clear it")
-}
-
-test "a double click only changes the sheet if the button said that it would" {
-  set_time_limit(120s)
-  tab = open_tab("/")
-  tab.set_reduced_motion(true)
-  pick(tab, "Idris", 8, 9)
-  tab.right_click(cell("Leila", 9))
-  var seen = Set<Text>()
-  while not tab.is_visible("Next canal") {
-    (label, before) = (tab.texts(css(".next"))[0], stored_text(tab))
-    seen.add(label)
-    tab.double_click(label)
-    expect (stored_text(tab) == before) == (label is "Hint" | "Go on")
-    expect tab.address() == "/?canal=spring-1"
-    wait(1s)
-  }
-
-  expect seen == Set.of(["Hint", "Go on", "Clear it", "Rub it out", "Fill it in"])
 }
 
 test "on every page of every hint, the marks that it shows are true of the answer" {
@@ -225,15 +191,6 @@ test "Note it keeps a crossing that this tab hadn't seen, and notes nothing for 
   store(tab, one_sheet("spring-1", unseen), is_heard: false)
   tab.click("Note it")
   expect counts(tab) == left
-}
-
-test "no button moves into Back's place when it goes" {
-  tab = open_window(:mouse, each(1280, 390), 800)
-  tab.visit("/")
-  for label in ["Hint", "Go on"] { tab.click(label) }
-  back = tab.bounding_box("Back")
-  tab.click("Back")
-  expect not tab.bounding_boxes(css(".remark button")).any(box => box.overlaps(back))
 }
 
 test "a hint's mark hides one that's then pencilled in its cell, until the hint is put away" {
