@@ -1,6 +1,5 @@
 // The rows that the player fills in, one for each gate.
 import icons { Icon }
-import page
 import ../game
 import ../hand
 import ../list/turn_list
@@ -12,12 +11,7 @@ import ../rules/villages { Spot }
 import ../tutor/tutor
 import ../words
 import ./cursor
-
-// The pointer that made the latest press.
-var pressed_by = 0
-
-// How far down the window the grid was last pressed.
-var pressed_y = 0.0
+import ./pointer
 
 pub view GateRow(gate: Size, farmer: Farmer, turn: Turn?) {
   live stroke = if hand.stroke?.gate == gate { hand.stroke } else { none }
@@ -52,7 +46,7 @@ pub view GateRow(gate: Size, farmer: Farmer, turn: Turn?) {
         <button
           class="ghost icon small"
           aria-label="Clear {farmer.name}'s turn"
-          on.click={clear_turn(event, gate)}
+          on.click={pointer.clear_turn(event, gate)}
         >
           <Icon name={icons.x}/>
         </button>
@@ -91,11 +85,11 @@ view GateCell(cell: Cell, farmer: Farmer, turn: Turn?, stroke: Stroke?) {
     tabindex={if cursor.place == :gate(cell) { 0 } else { -1 }}
     on.focus={cursor.settle_on(:gate(cell))}
     on.keydown={cursor.press_key(event)}
-    on.pointerdown={press(event, cell)}
+    on.pointerdown={pointer.press(event, cell)}
     on.contextmenu.prevent={}
-    on.pointermove={if not is_stray(event) { hand.move_to(cell_under(event, cell)) }}
-    on.pointerup={if not is_stray(event) { hand.release() }}
-    on.pointercancel={if not is_stray(event) { hand.let_go() }}
+    on.pointermove={pointer.move(event, cell)}
+    on.pointerup={pointer.release(event)}
+    on.pointercancel={pointer.cancel(event)}
   >
     if turn is some(taken) and @flow > 0 {
       <span
@@ -112,50 +106,4 @@ view GateCell(cell: Cell, farmer: Farmer, turn: Turn?, stroke: Stroke?) {
       </span>
     }
   </div>
-}
-
-// While one finger is drawing, any others are ignored.
-fn is_stray(event: PointerEvent) -> Bool {
-  hand.stroke is some(stroke) and stroke.stage != :waiting and event.id != @pressed_by
-}
-
-pub fn note_press(event: PointerEvent) { @pressed_y = event.client_y }
-
-// The browser gives a tap to the nearest control, even one in the next farmer's row. Its click is
-// moved there too, so only the press says where the finger was.
-fn clear_turn(click: PointerEvent, gate: Size) {
-  meant: Size? = if click.touch { gate_level_with(@pressed_y) } else { gate }
-  hand.shut_gate(meant else return)
-}
-
-fn gate_level_with(y: F64) -> Size? {
-  for gate in 0..game.village.farmers.size {
-    if page.rect(".farmer-{gate} .sum") is some(box) and box.y <= y < box.y + box.height {
-      return gate
-    }
-  }
-
-  none
-}
-
-// The mouse's second button marks hours as shut, whichever tool is chosen.
-fn press(event: PointerEvent, cell: Cell) {
-  if is_stray(event) { return }
-
-  // A tap that was really above or below the cell mustn't even focus it, which would move a stroke.
-  if event.touch and not (0.0 <= event.y < event.height) { return event.prevent_default() }
-  @pressed_by = event.id
-  match event.button {
-    0 => hand.press(cell, cells_across(event), hand.pencil)
-    2 => hand.press(cell, cells_across(event), Mark.shut)
-    else => return
-  }
-}
-
-fn cells_across(event: PointerEvent) -> F64 { event.x / max(event.width, 1.0) }
-
-// A cell that's pressed goes on hearing the pointer after it has moved on to others.
-fn cell_under(event: PointerEvent, listener: Cell) -> Cell {
-  position = F64(listener.hour) + cells_across(event)
-  Cell { ..listener, hour: position.floor().to_int_clamped(0, game.village.day - 1) }
 }

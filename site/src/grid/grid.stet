@@ -7,6 +7,7 @@ import ./cursor
 import ./folding { FoldSwitch }
 import ./gates { GateRow }
 import ./reaches { ReachRow }
+import ./taps
 
 pub view Grid() {
   live gates_tail =
@@ -18,7 +19,7 @@ pub view Grid() {
     role="grid"
     aria-label="Schedule"
     style.--hours={game.village.day}
-    on.pointerdown={gates.note_press(event)}
+    on.pointerdown={taps.note_press(event)}
     on.pointerleave={if not event.touch { hand.point_at(none) }}
     on.focusout={hand.point_at(none)}
   >
