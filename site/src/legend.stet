@@ -4,6 +4,7 @@ import ./hand
 import ./narration
 import ./rules/sheets { Cell }
 import ./rules/villages { Spot }
+import ./rules/waters
 import ./words { letter, listed, time }
 
 pub view Legend() {
@@ -33,14 +34,9 @@ fn upstream(cell: Cell) -> Text {
 }
 
 fn contents(spot: Spot) -> Text {
-  load = game.village.load(hand.sheet.schedule, spot)
-  gauge = if game.puzzle.reading_at(spot) is some(flow) {
-    ", and its gauge read {flow}"
-  } else {
-    ""
-  }
-
-  "You send {load} down reach {letter(spot.reach)} at {time(spot.hour)}{gauge}."
+  water = waters.at(game.puzzle, hand.sheet.schedule, spot)
+  reading = if water.gauge is some(gauge) { ", and its gauge read {gauge.flow}" } else { "" }
+  "You send {water.load} down reach {letter(spot.reach)} at {time(spot.hour)}{reading}."
 }
 
 fn downstream(spot: Spot) -> Text {

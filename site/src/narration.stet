@@ -56,7 +56,7 @@ pub fn progress(village: Village, readings: [Reading], schedule: Schedule) -> Re
     return Remark { text: "Drag along a farmer's row to open their gate. {advice}" }
   }
 
-  wrong = readings.first_where(reading => village.load(schedule, reading.spot) != reading.flow)
+  wrong = village.mismatches(schedule, readings).first()
   if unset == 0 and wrong is some(Reading { spot, flow }) {
     return Remark {
       text: "The gauge on reach {letter(spot.reach)} read {flow} at {time(spot.hour)}, but your schedule sends {village.load(schedule, spot)}.",

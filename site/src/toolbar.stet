@@ -3,9 +3,7 @@ import ./game
 import ./hand
 import ./rules/sheets { Mark }
 
-live gauges_met =
-  game.puzzle.readings.count(it => game.village.load(hand.sheet.schedule, it.spot) == it.flow)
-
+live unmatched = game.village.mismatches(hand.sheet.schedule, game.puzzle.readings).size
 live spills = game.village.clashes(hand.sheet.schedule).size
 
 pub view Toolbar() {
@@ -49,10 +47,11 @@ pub view Toolbar() {
       </button>
     </div>
     <p class="tally">
-      if game.puzzle.readings.is_empty() {
+      gauges = game.puzzle.readings.size
+      if gauges == 0 {
         <span>"No gauges"</span>
       } else {
-        <span>"{@gauges_met} of {game.puzzle.readings.size} gauges"</span>
+        <span>"{gauges - @unmatched} of {gauges} gauges"</span>
       }
       <span class.danger={@spills > 0}>{@spills.with_noun("spill", "spills")}</span>
     </p>

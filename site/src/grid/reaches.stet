@@ -2,6 +2,7 @@
 import ../game
 import ../hand
 import ../rules/villages { Spot }
+import ../rules/waters { Water }
 import ../words
 import ./cursor
 
@@ -13,7 +14,7 @@ pub view ReachRow(reach: Size, capacity: Int) {
       <span class="capacity">"{capacity}"</span>
     </div>
     for hour in 0..game.village.day {
-      <ReachCell spot={Spot { reach, hour }} capacity={capacity}/>
+      <ReachCell spot={Spot { reach, hour }}/>
     }
     <div class="served" role="gridcell">
       for gate, farmer in game.village.farmers key gate {
@@ -25,19 +26,18 @@ pub view ReachRow(reach: Size, capacity: Int) {
   </div>
 }
 
-view ReachCell(spot: Spot, capacity: Int) {
-  live load = game.village.load(hand.sheet.schedule, spot)
-  live reading = game.puzzle.reading_at(spot)
+view ReachCell(spot: Spot) {
+  live water = waters.at(game.puzzle, hand.sheet.schedule, spot)
 
   <div
     id={cursor.id_of(:reach(spot))}
     class="cell"
     class.early={spot.hour < game.puzzle.land.first_hour(spot.reach)}
-    class.clash={@load > capacity}
+    class.clash={@water.spills}
     class.traced={hand.traced?.has_spot(game.village, spot) else false}
     role="gridcell"
     aria-label="Reach {words.letter(spot.reach)} at {words.time(spot.hour)}"
-    aria-description={describe(@load, capacity, @reading)}
+    aria-description={describe(@water)}
     tabindex={if cursor.place == :reach(spot) { 0 } else { -1 }}
     on.focus={cursor.settle_on(:reach(spot))}
     on.pointermove={hand.point_at(:reach(spot))}
@@ -47,20 +47,22 @@ view ReachCell(spot: Spot, capacity: Int) {
       for gate in 0..game.village.farmers.size {
         flow = game.village.flow_to(gate, hand.sheet.schedule, spot)
         if flow > 0 {
-          <div class="farmer-{gate}" style.height="{flow * 100 / capacity}%"></div>
+          <div class="farmer-{gate}" style.height="{flow * 100 / @water.capacity}%"></div>
         }
       }
     </div>
-    if @reading is some(flow) {
-      <b class="gauge" class.met={@load == flow} class.exceeded={@load > flow}>"{flow}"</b>
-      if @load > 0 and @load != flow { <small class="sent">"{@load}"</small> }
-    } else if @load > 0 {
-      <span class="load">"{@load}"</span>
+    if @water.gauge is some(gauge) {
+      <b class="gauge" class.met={gauge.is_matched} class.exceeded={gauge.is_exceeded}>
+        "{gauge.flow}"
+      </b>
+      if @water.load > 0 and not gauge.is_matched { <small class="sent">"{@water.load}"</small> }
+    } else if @water.load > 0 {
+      <span class="load">"{@water.load}"</span>
     }
   </div>
 }
 
-fn describe(load: Int, capacity: Int, reading: Int?) -> Text {
-  gauge = if reading is some(flow) { ", gauge read {flow}" } else { "" }
-  "carries {load} of {capacity}{gauge}"
+fn describe(water: Water) -> Text {
+  reading = if water.gauge is some(gauge) { ", gauge read {gauge.flow}" } else { "" }
+  "carries {water.load} of {water.capacity}{reading}"
 }

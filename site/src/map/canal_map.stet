@@ -3,13 +3,14 @@ import ../clock
 import ../game
 import ../hand
 import ../rules/villages { Spot }
+import ../rules/waters { Water }
 import ../words
 import ./fields { Field, Gate }
 import ./geometry { Curve, Signpost }
 import ./scenery { Countryside, Sky, Sluice }
 import ./water { Parcels, Spill }
 
-data Reach { key number: Size, curve: Curve, capacity: Int, load: Int, reading: Int? }
+data Reach { key number: Size, curve: Curve, water: Water }
 
 live land = game.puzzle.land
 live frame = geometry.frame_of(@land)
@@ -24,13 +25,9 @@ fn reach_at(spot: Spot) -> Reach {
   Reach {
     number: spot.reach,
     curve: @curves[spot.reach],
-    capacity: game.village.capacities[spot.reach],
-    load: game.village.load(hand.sheet.schedule, spot),
-    reading: game.puzzle.reading_at(spot),
+    water: waters.at(game.puzzle, hand.sheet.schedule, spot),
   }
 }
-
-fn Reach.spills(self) -> Bool { @load > @capacity }
 
 fn width_for(flow: Int) -> F64 { 3.0 + 2.2 * F64(flow) }
 
@@ -42,10 +39,10 @@ pub view CanalMap() {
   >
     <Sky frame={@frame} daytime={clock.now / F64(game.village.day)}/>
     <Countryside frame={@frame} land={@land}/>
-    for reach in @reaches if reach.spills() { <Spill place={reach.curve.at(0.5)}/> }
+    for reach in @reaches if reach.water.spills { <Spill place={reach.curve.at(0.5)}/> }
     for gate, ditch in @ditches key gate { <Gate gate={gate} ditch={ditch}/> }
     <Canal/>
-    <Sluice is_open={@reaches[0].load > 0}/>
+    <Sluice is_open={@reaches[0].water.load > 0}/>
     for gate, ditch in @ditches key gate { <Field gate={gate} place={ditch.to}/> }
     for reach in @reaches { <Sign reach={reach} post={@signposts[reach.number]}/> }
     <Parcels reaches={@curves} ditches={@ditches}/>
@@ -58,34 +55,36 @@ view Canal() {
     <path class="post" d="M{reach.curve.at(0.5).text()} L{@signposts[reach.number].sign.text()}"/>
     <path
       class="bank"
-      class.over={reach.spills()}
+      class.over={reach.water.spills}
       class.traced={hand.traced?.has_reach(game.village, reach.number) else false}
       d={reach.curve.path()}
-      stroke-width={width_for(reach.capacity) + 6.0}
+      stroke-width={width_for(reach.water.capacity) + 6.0}
     />
   }
   for reach in @reaches {
-    <path class="bed" d={reach.curve.path()} stroke-width={width_for(reach.capacity)}/>
+    <path class="bed" d={reach.curve.path()} stroke-width={width_for(reach.water.capacity)}/>
   }
   for reach in @reaches {
     <path
       class="stream"
-      class.dry={reach.load == 0}
+      class.dry={reach.water.load == 0}
       d={reach.curve.path()}
-      stroke-width={width_for(min(reach.load, reach.capacity))}
+      stroke-width={width_for(min(reach.water.load, reach.water.capacity))}
     />
   }
 }
 
 view Sign(reach: Reach, post: Signpost) {
-  <g class="sign" class.over={reach.spills()} transform="translate({post.sign.text()})">
+  <g class="sign" class.over={reach.water.spills} transform="translate({post.sign.text()})">
     <rect x="-21" y="-9" width="42" height="18" rx="5"/>
-    <text y="4"><tspan>{words.letter(reach.number)}</tspan>" {reach.load}/{reach.capacity}"</text>
+    <text y="4">
+      <tspan>{words.letter(reach.number)}</tspan>" {reach.water.load}/{reach.water.capacity}"
+    </text>
   </g>
-  if reach.reading is some(flow) {
-    <g class="dial" class.met={reach.load == flow} transform="translate({post.dial.text()})">
+  if reach.water.gauge is some(gauge) {
+    <g class="dial" class.met={gauge.is_matched} transform="translate({post.dial.text()})">
       <circle r="9"/>
-      <text y="4">"{flow}"</text>
+      <text y="4">"{gauge.flow}"</text>
     </g>
   }
 }

@@ -91,8 +91,8 @@ pub fn Puzzle.new(id: Id) -> Puzzle {
   }
 }
 
-pub fn Puzzle.reading_at(self, spot: Spot) -> Int? {
-  @readings.first_where(reading => reading.spot == spot)?.flow
+pub fn Puzzle.reading_at(self, spot: Spot) -> Reading? {
+  @readings.first_where(reading => reading.spot == spot)
 }
 
 fn extent_of(level: Level) -> Extent {

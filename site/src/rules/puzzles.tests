@@ -22,7 +22,7 @@ test "the answer fits the canal on the map, and every reading is needed" {
   for spot in village.spots() {
     water = carried(puzzle, spot.reach, spot.hour)
     expect water == village.load(puzzle.answer, spot) and water <= village.capacities[spot.reach]
-    if puzzle.reading_at(spot) is some(flow) { expect water == flow }
+    if puzzle.reading_at(spot) is some(reading) { expect water == reading.flow }
   }
 
   for reading in puzzle.readings {

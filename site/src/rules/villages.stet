@@ -16,6 +16,8 @@ pub spec fn Spot.is_before(self, other: Spot) -> Bool {
 
 pub data Reading { spot: Spot, flow: Int }
 
+pub fn Reading.is_matched_by(self, load: Int) -> Bool { load == @flow }
+
 // A possible turn is a fair one that would spill nowhere, if it had the canal to itself.
 pub spec fn Village.is_possible(self, gate: Size, turn: Turn) -> Bool {
   gate < @farmers.size
@@ -91,6 +93,8 @@ pub fn Village.spots(self) -> List<Spot> {
   spots
 }
 
+pub fn Village.spills(self, reach: Size, load: Int) -> Bool { load > @capacities[reach] }
+
 // The spots at which a reach carries more than it can, earliest first.
 pub fn Village.clashes(self, schedule: [Turn?]) -> List<Spot> {
   claim every spot: Spot {
@@ -102,7 +106,14 @@ pub fn Village.clashes(self, schedule: [Turn?]) -> List<Spot> {
     every earlier in 0..later { result[earlier].is_before(result[later]) }
   }
 
-  @spots().filter(spot => @load(schedule, spot) > @capacities[spot.reach])
+  @spots().filter(spot => @spills(spot.reach, @load(schedule, spot)))
+}
+
+// The readings that a schedule doesn't match, in the order that they're given.
+pub fn Village.mismatches(self, schedule: [Turn?], readings: [Reading]) -> List<Reading> {
+  claim result == readings.filter(reading => @load(schedule, reading.spot) != reading.flow)
+
+  readings.filter(reading => not reading.is_matched_by(@load(schedule, reading.spot)))
 }
 
 pub fn Village.waters_everyone(self, schedule: [Turn?]) -> Bool {
@@ -154,7 +165,7 @@ pub fn Village.is_solved_by(self, schedule: [Turn?], readings: [Reading]) -> Boo
 
   @waters_everyone(schedule)
     and @clashes(schedule).is_empty()
-    and readings.all(reading => @load(schedule, reading.spot) == reading.flow)
+    and @mismatches(schedule, readings).is_empty()
 }
 
 // A clash can't hide before dawn or after dusk, where `clashes` doesn't look.

@@ -31,6 +31,11 @@ test "a schedule is solved by every share, every reading and no clash" {
   expect not fork.is_solved_by([turn(2, 2, 3), turn(4, 2, 2)], [])
 }
 
+test "a reading is mismatched by too much water or too little" {
+  (over, exact, under) = (reading(3, 5, 0), reading(0, 0, 3), reading(0, 1, 4))
+  expect fork.mismatches(fork_answer, [over, exact, under]) == [over, under]
+}
+
 test "a possible turn fits the narrowest reach on its own route, and the largest flows come first" {
   expect fork.possible_turns(1) == [turn(3, 2, 2), turn(4, 2, 2), turn(5, 2, 2), turn(3, 4, 1)]
   expect fork.possible_turns(0).map(it => it.flow) == [3, 3, 3, 3, 2, 2, 2]
