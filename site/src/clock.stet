@@ -32,11 +32,26 @@ pub fn show(wanted: Int) {
 }
 
 // Plays some hours without being asked, unless the person has turned animations off.
-pub fn replay(first: Int, last: Int) {
+fn replay(first: Int, last: Int) {
   if Window.matches_media("(prefers-reduced-motion: reduce)") {
     show(last)
   } else {
     run(F64(first), resting_time(last))
+  }
+}
+
+// Shows a new turn's water coming down the canal, as far as its field or its first spill.
+pub fn follow_water(gate: Size) {
+  (village, schedule) = (game.village, game.sheet.schedule)
+  turn = schedule[gate] else return
+  if game.is_solved {
+    replay(0, village.day)
+  } else {
+    spill = village.clashes(schedule).first_where(spot => village.flow_to(gate, schedule, spot) > 0)
+    replay(
+      turn.start - village.farmers[gate].distance(),
+      if spill is some(spot) { Int(spot.hour) } else { turn.end() },
+    )
   }
 }
 

@@ -2,7 +2,9 @@
 import widgets/shortcuts { Command }
 import ./clock
 import ./hand
+import ./moves
 import ./rules/sheets { Mark }
+import ./tutor/hinting
 import ./tutor/tutor
 
 pub type Action = water | shut | open | cancel | undo | redo | play | hint
@@ -33,9 +35,9 @@ pub fn press_key(event: KeyEvent) {
     } else {
       hand.show_list(none)
     }
-    :undo => hand.undo()
-    :redo => hand.redo()
-    :hint => hand.ask_for_hint()
+    :undo => moves.undo()
+    :redo => moves.redo()
+    :hint => hinting.ask()
     :play => clock.play_or_pause()
   }
 }

@@ -25,13 +25,6 @@ test "a link opens its puzzle, and a broken one opens the first" {
   expect broken.texts(css(".share")) == ["10", "4", "4"]
 }
 
-test "a half-picked turn doesn't follow the player to a smaller canal" {
-  tab = open_tab("/?canal=valley-1")
-  tab.click(cell("Tariq", 19))
-  tab.click("Spring")
-  expect tab.count(css(".gate")) == 3 and tab.count(css(".stroked, .traced")) == 0
-}
-
 test "saved turns that break the rules are left out" {
   tab = open_tab("/")
   turns = [

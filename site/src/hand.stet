@@ -1,12 +1,11 @@
-// What the player is in the middle of doing to the grid.
+// What the player is in the middle of doing: the tool in hand, a stroke, what's pointed at and the
+// open list. None of it is saved.
 import ./clock
 import ./game
 import ./narration
-import ./rules/puzzles { Id }
 import ./rules/sheets { Cell, Mark }
 import ./rules/strokes { Stroke }
 import ./rules/traces { Trace }
-import ./rules/turns { Turn }
 import ./rules/villages { Spot }
 import ./tutor/tutor
 
@@ -81,22 +80,7 @@ fn finish(finished: Stroke) {
     return
   }
 
-  follow_water(finished.gate)
-}
-
-// Shows a new turn's water coming down the canal, as far as its field or its first spill.
-fn follow_water(gate: Size) {
-  (village, schedule) = (game.village, game.sheet.schedule)
-  turn = schedule[gate] else return
-  if game.is_solved {
-    clock.replay(0, village.day)
-  } else {
-    spill = village.clashes(schedule).first_where(spot => village.flow_to(gate, schedule, spot) > 0)
-    clock.replay(
-      turn.start - village.farmers[gate].distance(),
-      if spill is some(spot) { Int(spot.hour) } else { turn.end() },
-    )
-  }
+  clock.follow_water(finished.gate)
 }
 
 pub fn let_go() {
@@ -104,87 +88,9 @@ pub fn let_go() {
   @complaint = none
 }
 
-pub fn shut_gate(gate: Size) {
-  let_go()
-  game.change(it => it.shut_gate(gate))
-}
-
 pub fn show_list(gate: Size?) { @listed = gate }
-
-// Draws a turn from a farmer's list, whichever pencil is in hand.
-pub fn draw(gate: Size, turn: Turn) {
-  let_go()
-  game.change(it => it.open_gate(gate, turn.start, turn.hours)) catch _ {
-    panic("a possible turn is never refused")
-  }
-
-  follow_water(gate)
-}
-
-pub fn set_crossed(gate: Size, turns: [Turn], is_crossed: Bool) {
-  let_go()
-  game.change(it => it.set_crossed(gate, turns, is_crossed))
-}
-
-pub fn open_puzzle(id: Id) {
-  pick_up(none)
-  point_at(none)
-  show_list(none)
-  game.open(id)
-  clock.show(0)
-}
 
 pub fn pick_up(mark: Mark?) {
   let_go()
   @pencil = mark
-}
-
-pub fn undo() {
-  let_go()
-  game.step_back()
-}
-
-pub fn redo() {
-  let_go()
-  game.step_forward()
-}
-
-pub fn start_over() {
-  let_go()
-  tutor.dismiss()
-  game.clear()
-  clock.show(0)
-}
-
-pub fn ask_for_hint() {
-  game.stop_offering_undo()
-  tutor.ask()
-  look_at_hint()
-}
-
-pub fn turn_hint_back() {
-  tutor.turn_back()
-  look_at_hint()
-}
-
-fn look_at_hint() {
-  let_go()
-  point_at(none)
-  if @traced is some(:reach(spot)) { clock.show(spot.hour) }
-}
-
-pub fn note_hint() {
-  let_go()
-  game.change(it => if tutor.lesson is some(lesson) and lesson.hint is :argument(argument) {
-    argument.note(lesson.position, edit it)
-  })
-}
-
-pub fn follow_hint() {
-  let_go()
-
-  // The hint is looked up once the sheet is fresh, since it may no longer apply.
-  var advised: Size? = none
-  game.change(it => if tutor.lesson is some(lesson) { advised = lesson.hint.apply(edit it) })
-  if advised is some(gate) { follow_water(gate) }
 }

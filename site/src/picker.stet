@@ -1,7 +1,7 @@
 // Chooses a size of canal, and one of its numbered puzzles.
 import icons { Icon }
 import ./game
-import ./hand
+import ./moves
 import ./rules/puzzles { Id, Level, Number }
 
 pub view Picker() {
@@ -12,7 +12,7 @@ pub view Picker() {
         aria-label={level.title}
         aria-pressed={level == game.id.level}
         data-tip="{level.gates} gates, {solved} solved"
-        on.click={if level != game.id.level { hand.open_puzzle(game.saved.next_unsolved(level)) }}
+        on.click={if level != game.id.level { moves.open_puzzle(game.saved.next_unsolved(level)) }}
       >
         {level.title}
         if solved > 0 { <span class="badge success">"{solved}"</span> }
@@ -36,7 +36,7 @@ view Step(label: Str, by: Int, children: view()) {
     class="ghost icon"
     aria-label={label}
     disabled={@number is none}
-    on.click={if @number is some(number) { hand.open_puzzle(Id { ..game.id, number }) }}
+    on.click={if @number is some(number) { moves.open_puzzle(Id { ..game.id, number }) }}
   >
     children()
   </button>

@@ -2,8 +2,10 @@
 import icons { Icon }
 import ./game
 import ./hand
+import ./moves
 import ./narration { Remark }
 import ./rules/hints { Hint }
+import ./tutor/hinting
 import ./tutor/tutor
 
 live remark = most_pressing_remark()
@@ -37,17 +39,17 @@ fn go_on(event: PointerEvent) {
   if event.click_count > 1 and tutor.pages_left == 0 { return }
 
   if game.is_solved {
-    hand.open_puzzle(game.saved.next_unsolved(game.id.level, from: game.id.number))
+    moves.open_puzzle(game.saved.next_unsolved(game.id.level, from: game.id.number))
   } else if tutor.lesson is not none and tutor.pages_left == 0 {
-    hand.follow_hint()
+    hinting.follow()
   } else {
-    hand.ask_for_hint()
+    hinting.ask()
   }
 }
 
 // Back isn't on a hint's first page, so there it hands the focus on.
 fn go_back() {
-  hand.turn_hint_back()
+  hinting.turn_back()
   if tutor.lesson?.position == 0 { Window.focus("next") }
 }
 
@@ -58,7 +60,7 @@ pub view Status() {
     if tutor.lesson is some(lesson) and lesson.position > 0 {
       <div class="asides">
         <button class="small" on.click={go_back()}>"Back"</button>
-        <button class="small" on.click={hand.note_hint()}>"Note it"</button>
+        <button class="small" on.click={hinting.note()}>"Note it"</button>
       </div>
     }
     if tutor.lesson is not none {

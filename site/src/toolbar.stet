@@ -1,6 +1,7 @@
 import icons { Icon }
 import ./game
 import ./hand
+import ./moves
 import ./rules/sheets { Mark }
 
 live unmatched = game.village.mismatches(hand.sheet.schedule, game.puzzle.readings).size
@@ -23,7 +24,7 @@ pub view Toolbar() {
         aria-label="Undo"
         data-tip="Undo"
         disabled={not game.history.can_undo()}
-        on.click={hand.undo()}
+        on.click={moves.undo()}
       >
         <Icon name={icons.undo_2}/>
       </button>
@@ -32,7 +33,7 @@ pub view Toolbar() {
         aria-label="Redo"
         data-tip="Redo"
         disabled={not game.history.can_redo()}
-        on.click={hand.redo()}
+        on.click={moves.redo()}
       >
         <Icon name={icons.redo_2}/>
       </button>
@@ -41,7 +42,7 @@ pub view Toolbar() {
         aria-label="Start over"
         data-tip="Start over"
         disabled={game.sheet.is_blank()}
-        on.click={hand.start_over()}
+        on.click={moves.start_over()}
       >
         <Icon name={icons.eraser}/>
       </button>

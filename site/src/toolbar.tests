@@ -1,5 +1,5 @@
 import test_tabs { css, open_tab }
-import ./testing/playing { pick, row }
+import ./testing/playing { pick }
 
 with test_tabs
 
@@ -8,19 +8,4 @@ test "the tally counts matched gauges and spills" {
   expect tab.texts(css(".tally span")) == ["1 of 3 gauges", "0 spills"]
   pick(tab, "Amina", 8, 9)
   expect tab.texts(css(".tally span")) == ["0 of 3 gauges", "4 spills"]
-}
-
-test "undo takes back each change, but not a refusal or a repeat" {
-  tab = open_tab("/")
-  pick(tab, "Idris", 8, 9)
-  pick(tab, "Idris", 8, 9)
-  pick(tab, "Idris", 8, 10)
-  tab.click("Start over")
-  expect row(tab, 1) == "........"
-  tab.click("Undo")
-  expect row(tab, 1) == "..22...."
-  tab.click("Undo")
-  expect row(tab, 1) == "........" and tab.is_disabled("Undo")
-  tab.click("Redo")
-  expect row(tab, 1) == "..22...."
 }

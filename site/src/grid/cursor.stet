@@ -1,6 +1,7 @@
 // The one cell of the grid that Tab stops at, and that the arrow keys move.
 import ../game
 import ../hand
+import ../moves
 import ../rules/sheets { Cell, Mark }
 import ../rules/traces { Trace }
 import ../rules/villages { Spot }
@@ -57,7 +58,7 @@ pub fn press_key(event: KeyEvent) {
     ("enter" | " ", :gate(cell)) => tap(event, cell, hand.pencil)
     ("x", :gate(cell)) => tap(event, cell, Mark.shut)
     ("o", :gate(cell)) => tap(event, cell, Mark.open)
-    ("backspace" | "delete", :gate(cell)) => hand.shut_gate(cell.gate)
+    ("backspace" | "delete", :gate(cell)) => moves.shut_gate(cell.gate)
     else => return
   }
 

@@ -1,6 +1,7 @@
 // Works out what the mouse or a finger meant in a farmer's row. cursor.stet does that for the keys.
 import ../game
 import ../hand
+import ../moves
 import ../rules/sheets { Cell, Mark }
 import ./taps
 
@@ -37,7 +38,7 @@ pub fn cancel(event: PointerEvent) {
 }
 
 pub fn clear_turn(click: PointerEvent, gate: Size) {
-  hand.shut_gate(taps.gate_clicked(click, gate) else return)
+  moves.shut_gate(taps.gate_clicked(click, gate) else return)
 }
 
 // While one finger is drawing, any others are ignored.

@@ -2,6 +2,7 @@
 import icons { Icon }
 import ../game
 import ../hand
+import ../moves
 import ../rules/notes { Standing }
 import ../rules/turns { Turn }
 import ../steady
@@ -31,12 +32,12 @@ fn end_trace() {
 
 fn draw(gate: Size, turn: Turn) {
   steady.hold_list()
-  hand.draw(gate, turn)
+  moves.draw(gate, turn)
 }
 
 fn set_crossed(gate: Size, turns: [Turn], is_crossed: Bool) {
   steady.hold_list()
-  hand.set_crossed(gate, turns, is_crossed)
+  moves.set_crossed(gate, turns, is_crossed)
 }
 
 pub view TurnList(gate: Size) {
