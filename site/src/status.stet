@@ -8,6 +8,9 @@ import ./rules/hints { Hint }
 import ./tutor/hinting
 import ./tutor/tutor
 
+// What the remark's last button would do now.
+type Next = start_hint | turn_page | follow(Hint) | next_canal
+
 live remark = most_pressing_remark()
 
 fn most_pressing_remark() -> Remark {
@@ -21,29 +24,32 @@ fn most_pressing_remark() -> Remark {
   narration.progress(game.village, game.puzzle.readings, hand.sheet.schedule)
 }
 
-table remedy(hint: Hint) -> Str {
-  :wrong_turn(_)     => "Clear it"
-  :wrong_mark(_)     => "Rub it out"
-  :wrong_crossing(_) => "Bring them back"
-  :argument(_)       => "Fill it in"
+fn next_step() -> Next {
+  if game.is_solved { return :next_canal }
+  lesson = tutor.lesson else return :start_hint
+  if tutor.pages_left > 0 { :turn_page } else { :follow(lesson.hint) }
 }
 
-fn next_label() -> Text {
-  if game.is_solved { return "Next canal" }
-  lesson = tutor.lesson else return "Hint"
-  if tutor.pages_left > 0 { "Go on" } else { remedy(lesson.hint) }
+table label(next: Next) -> Str {
+  :start_hint                 => "Hint"
+  :turn_page                  => "Go on"
+  :follow(:wrong_turn(_))     => "Clear it"
+  :follow(:wrong_mark(_))     => "Rub it out"
+  :follow(:wrong_crossing(_)) => "Bring them back"
+  :follow(:argument(_))       => "Fill it in"
+  :next_canal                 => "Next canal"
 }
 
 fn go_on(event: PointerEvent) {
-  // A double click's first half changes what the button does, so its second may only turn a page.
-  if event.click_count > 1 and tutor.pages_left == 0 { return }
+  next = next_step()
 
-  if game.is_solved {
-    moves.open_puzzle(game.saved.next_unsolved(game.id.level, from: game.id.number))
-  } else if tutor.lesson is not none and tutor.pages_left == 0 {
-    hinting.follow()
-  } else {
-    hinting.ask()
+  // A double click's first half changes what the button does, so its second may only turn a page.
+  if event.click_count > 1 and next is not :turn_page { return }
+
+  match next {
+    :start_hint | :turn_page => hinting.ask()
+    :follow(_) => hinting.follow()
+    :next_canal => moves.open_puzzle(game.saved.next_unsolved(game.id.level, from: game.id.number))
   }
 }
 
@@ -70,7 +76,7 @@ pub view Status() {
     }
     // It's all one button, so that it keeps the focus from one page of a hint to the next.
     <button id="next" class="next" class.primary={game.is_solved} on.click={go_on(event)}>
-      {next_label()}
+      {label(next_step())}
     </button>
   </div>
 }
