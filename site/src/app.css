@@ -16,13 +16,13 @@ main {
 main.short { grid-template-areas: "map desk" "map guide" }
 
 /* An open list moves the map down, so that it covers nothing. */
-main:has(.listed) { grid-template: "list desk" auto "map desk" auto "guide desk" 1fr / minmax(0, 5fr) minmax(0, 7fr) }
-main.short:has(.listed) { grid-template-areas: "list desk" "map desk" "map guide"; grid-template-rows: auto auto 1fr }
+main:has(.list-panel) { grid-template: "list desk" auto "map desk" auto "guide desk" 1fr / minmax(0, 5fr) minmax(0, 7fr) }
+main.short:has(.list-panel) { grid-template-areas: "list desk" "map desk" "map guide"; grid-template-rows: auto auto 1fr }
 
 .panel { border: 1px solid var(--rule); border-radius: 14px; background: var(--sheet); box-shadow: 0 2px 10px #5b3a1c12 }
 .map { grid-area: map; overflow: hidden }
 .guide { grid-area: guide }
-.listed { grid-area: list }
+.list-panel { grid-area: list }
 .desk { grid-area: desk; container-type: inline-size; padding: 0.75rem 1rem }
 
 /* The browser would scroll to keep the topmost words still, and so move the rows when those change. */
@@ -53,7 +53,7 @@ main.short:has(.listed) { grid-template-areas: "list desk" "map desk" "map guide
 
 @media (max-width: 62rem) {
   main, main.short { grid-template: "map" "desk" "guide" / minmax(0, 1fr); gap: 0.75rem }
-  main:has(.listed), main.short:has(.listed) { grid-template: "map" "desk" "list" "guide" / minmax(0, 1fr) }
+  main:has(.list-panel), main.short:has(.list-panel) { grid-template: "map" "desk" "list" "guide" / minmax(0, 1fr) }
   .map { justify-self: center; width: 100%; max-width: 30rem }
 }
 

@@ -42,8 +42,8 @@ view Page() {
         <Grid/>
         <Legend/>
       </section>
-      if hand.listed is some(gate) {
-        <div class="panel listed" style.margin-top="{steady.list_gap}px">
+      if hand.list_gate is some(gate) {
+        <div class="panel list-panel" style.margin-top="{steady.list_gap}px">
           <TurnList key={gate} gate={gate}/>
         </div>
       }

@@ -3,7 +3,6 @@ import widgets/shortcuts { Command }
 import ./clock
 import ./hand
 import ./moves
-import ./rules/sheets { Mark }
 import ./tutor/hinting
 import ./tutor/tutor
 
@@ -25,9 +24,9 @@ var listener = shortcuts.Listener()
 pub fn press_key(event: KeyEvent) {
   chosen = @listener.press(event, all) else return
   match chosen {
-    :water => hand.pick_up(none)
-    :shut => hand.pick_up(Mark.shut)
-    :open => hand.pick_up(Mark.open)
+    :water => hand.pick_up(:water)
+    :shut => hand.pick_up(:pencil(:shut))
+    :open => hand.pick_up(:pencil(:open))
     :cancel => if hand.stroke is not none or hand.complaint is not none {
       hand.let_go()
     } else if tutor.lesson is not none {

@@ -3,20 +3,18 @@
 import ./clock
 import ./game
 import ./narration
-import ./rules/sheets { Cell, Mark }
-import ./rules/strokes { Stroke }
+import ./rules/sheets { Cell }
+import ./rules/strokes { Stroke, Tool }
 import ./rules/traces { Trace }
 import ./rules/villages { Spot }
 import ./tutor/tutor
 
-// The mark that a stroke leaves, or none if it draws a turn.
-pub var pencil: Mark? = none
-
+pub var tool = Tool.water
 pub var stroke: Stroke? = none
 var pointed_at: Trace? = none
 
 // The gate whose list of turns is open.
-pub var listed: Size? = none
+pub var list_gate: Size? = none
 
 // Why the last thing that the player tried was refused.
 pub var complaint: Text? = none
@@ -26,13 +24,15 @@ pub live traced = if @pointed_at is none { tutor.page?.trace } else { @pointed_a
 // The reach and hour that the player is pointing at. A hint's own trace doesn't count.
 pub live pointed_spot: Spot? = if @pointed_at is some(:reach(spot)) { spot } else { none }
 
-// The page draws this, so that the water follows a drag before it's let go.
-pub live sheet = if @stroke is some(stroke) { stroke.preview(game.sheet) } else { game.sheet }
+// The sheet as it would be if the stroke ended now. The page draws this, and not `game.sheet`, so
+// that the water follows a drag before it's let go.
+pub live preview = if @stroke is some(stroke) { stroke.preview(game.sheet) } else { game.sheet }
 
-pub fn press(cell: Cell, across: F64, mark: Mark?) {
+// The right button and the X and O keys use a pencil, whichever tool is in hand.
+pub fn press(cell: Cell, across: F64, used: Tool) {
   @complaint = none
   game.stop_offering_undo()
-  if mark is none
+  if used == :water
       and @stroke is some(stroke)
       and stroke.stage == :waiting
       and stroke.gate == cell.gate {
@@ -45,7 +45,7 @@ pub fn press(cell: Cell, across: F64, mark: Mark?) {
     @stroke = none
     @complaint = narration.too_early(farmer)
   } else {
-    @stroke = strokes.begin(game.sheet, cell, across, mark)
+    @stroke = strokes.begin(game.sheet, cell, across, used)
   }
 }
 
@@ -88,9 +88,9 @@ pub fn let_go() {
   @complaint = none
 }
 
-pub fn show_list(gate: Size?) { @listed = gate }
+pub fn show_list(gate: Size?) { @list_gate = gate }
 
-pub fn pick_up(mark: Mark?) {
+pub fn pick_up(chosen: Tool) {
   let_go()
-  @pencil = mark
+  @tool = chosen
 }

@@ -34,7 +34,7 @@ fn upstream(cell: Cell) -> Text {
 }
 
 fn contents(spot: Spot) -> Text {
-  water = waters.at(game.puzzle, hand.sheet.schedule, spot)
+  water = waters.at(game.puzzle, hand.preview.schedule, spot)
   reading = if water.gauge is some(gauge) { ", and its gauge read {gauge.flow}" } else { "" }
   "You send {water.load} down reach {letter(spot.reach)} at {time(spot.hour)}{reading}."
 }

@@ -7,7 +7,7 @@ import ./rules/puzzles { Id }
 import ./rules/turns { Turn }
 import ./tutor/tutor
 
-// Draws a turn from a farmer's list, whichever pencil is in hand.
+// Draws a turn from a farmer's list, whichever tool is in hand.
 pub fn draw(gate: Size, turn: Turn) {
   hand.let_go()
   game.change(it => it.open_gate(gate, turn.start, turn.hours)) catch _ {
@@ -45,7 +45,7 @@ pub fn start_over() {
 }
 
 pub fn open_puzzle(id: Id) {
-  hand.pick_up(none)
+  hand.pick_up(:water)
   hand.point_at(none)
   hand.show_list(none)
   game.open(id)

@@ -32,7 +32,7 @@ pub fn refused(refusal: Refusal, farmer: Farmer, hours: Int, day: Hours) -> Text
 }
 
 // The most pressing thing that's wrong with a schedule, if anything is.
-pub fn progress(village: Village, readings: [Reading], schedule: Schedule) -> Remark {
+pub fn verdict(village: Village, readings: [Reading], schedule: Schedule) -> Remark {
   if village.is_solved_by(schedule, readings) {
     check = if readings.is_empty() { "nothing spills" } else { "every gauge agrees" }
     return Remark {

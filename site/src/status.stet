@@ -21,7 +21,7 @@ fn most_pressing_remark() -> Remark {
 
   if tutor.page is some(page) { return Remark { text: page.text, tone: :advice } }
   if game.offers_undo { return Remark { text: narration.cleared } }
-  narration.progress(game.village, game.puzzle.readings, hand.sheet.schedule)
+  narration.verdict(game.village, game.puzzle.readings, hand.preview.schedule)
 }
 
 fn next_step() -> Next {

@@ -26,7 +26,7 @@ task follow_window {
 }
 
 task close_gap {
-  restart on hand.listed
+  restart on hand.list_gate
 
   @list_gap = 0.0
 }
@@ -35,9 +35,9 @@ task close_gap {
 pub action hold_list() {
   skip if running
 
-  before = page.rect(".listed") else return
+  before = page.rect(".list-panel") else return
   await next_draw()
-  (some(after), some(whole)) = (page.rect(".listed"), page.rect(".page")) else return
+  (some(after), some(whole)) = (page.rect(".list-panel"), page.rect(".page")) else return
   if after.y == before.y { return }
 
   // The page scrolls by whole pixels, and no higher than its top.

@@ -2,21 +2,23 @@ import icons { Icon }
 import ./game
 import ./hand
 import ./moves
-import ./rules/sheets { Mark }
+import ./rules/strokes { Tool }
 
-live unmatched = game.village.mismatches(hand.sheet.schedule, game.puzzle.readings).size
-live spills = game.village.clashes(hand.sheet.schedule).size
+live unmatched = game.village.mismatches(hand.preview.schedule, game.puzzle.readings).size
+live spills = game.village.clashes(hand.preview.schedule).size
 
 pub view Toolbar() {
   <div class="toolbar">
     <div class="segmented" role="group" aria-label="What to draw">
-      <Tool pencil={none} tip="Draw a farmer's turn"><Icon name={icons.droplet}/>"Water"</Tool>
-      <Tool pencil={Mark.shut} tip="Pencil in hours when a gate must be shut">
+      <ToolButton tool={:water} tip="Draw a farmer's turn">
+        <Icon name={icons.droplet}/>"Water"
+      </ToolButton>
+      <ToolButton tool={:pencil(:shut)} tip="Pencil in hours when a gate must be shut">
         <Icon name={icons.x}/>"Shut"
-      </Tool>
-      <Tool pencil={Mark.open} tip="Pencil in hours when a gate must be open">
+      </ToolButton>
+      <ToolButton tool={:pencil(:open)} tip="Pencil in hours when a gate must be open">
         <Icon name={icons.circle}/>"Open"
-      </Tool>
+      </ToolButton>
     </div>
     <div class="history">
       <button
@@ -59,8 +61,8 @@ pub view Toolbar() {
   </div>
 }
 
-view Tool(pencil: Mark?, tip: Str, children: view()) {
-  <button aria-pressed={hand.pencil == pencil} data-tip={tip} on.click={hand.pick_up(pencil)}>
+view ToolButton(tool: Tool, tip: Str, children: view()) {
+  <button aria-pressed={hand.tool == tool} data-tip={tip} on.click={hand.pick_up(tool)}>
     children()
   </button>
 }

@@ -2,7 +2,8 @@
 import ../game
 import ../hand
 import ../moves
-import ../rules/sheets { Cell, Mark }
+import ../rules/sheets { Cell }
+import ../rules/strokes { Tool }
 import ../rules/traces { Trace }
 import ../rules/villages { Spot }
 import ./folding
@@ -55,9 +56,9 @@ pub fn press_key(event: KeyEvent) {
     ("arrowup", _) => step(-1, 0)
     ("arrowdown", _) => step(1, 0)
     ("enter" | " ", :reach(spot)) => hand.inspect(spot)
-    ("enter" | " ", :gate(cell)) => tap(event, cell, hand.pencil)
-    ("x", :gate(cell)) => tap(event, cell, Mark.shut)
-    ("o", :gate(cell)) => tap(event, cell, Mark.open)
+    ("enter" | " ", :gate(cell)) => tap(event, cell, hand.tool)
+    ("x", :gate(cell)) => tap(event, cell, :pencil(:shut))
+    ("o", :gate(cell)) => tap(event, cell, :pencil(:open))
     ("backspace" | "delete", :gate(cell)) => moves.shut_gate(cell.gate)
     else => return
   }
@@ -69,8 +70,8 @@ fn step(down: Int, right: Int) {
   Window.focus(id_of(place_at(@row + down, @column + right, is_upward: down < 0)))
 }
 
-fn tap(event: KeyEvent, cell: Cell, mark: Mark?) {
+fn tap(event: KeyEvent, cell: Cell, tool: Tool) {
   if event.repeat { return }
-  hand.press(cell, 0.5, mark)
+  hand.press(cell, 0.5, tool)
   hand.release()
 }

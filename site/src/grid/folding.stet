@@ -12,7 +12,7 @@ live fewer_rows = storage.slot("fewer_rows", false)
 live hinted: Size? = if tutor.page?.trace is some(:reach(spot)) { spot.reach } else { none }
 
 pub live folded: List<Size> = if @fewer_rows.value {
-  folds.foldable(game.village, game.puzzle.readings, hand.sheet.schedule, @hinted)
+  folds.foldable(game.village, game.puzzle.readings, hand.preview.schedule, @hinted)
 } else {
   []
 }

@@ -15,7 +15,7 @@ import ./pointer
 
 pub view GateRow(gate: Size, farmer: Farmer, turn: Turn?) {
   live stroke = if hand.stroke?.gate == gate { hand.stroke } else { none }
-  live left = notes.turns_left(hand.sheet, gate).size
+  live left = notes.turns_left(hand.preview, gate).size
 
   <div class="line gate farmer-{gate}" role="row">
     <div class="who" role="rowheader">
@@ -33,7 +33,7 @@ pub view GateRow(gate: Size, farmer: Farmer, turn: Turn?) {
         class="count"
         class.none-left={@left == 0}
         aria-label="{farmer.name}: {@left} left"
-        aria-expanded={hand.listed == gate}
+        aria-expanded={hand.list_gate == gate}
         on.click={turn_list.open_or_close(gate)}
       >
         "{@left} left"
@@ -56,7 +56,7 @@ pub view GateRow(gate: Size, farmer: Farmer, turn: Turn?) {
 }
 
 view Amounts(gate: Size, spot: Spot) {
-  amounts = notes.amounts_at(hand.sheet, gate, spot) else return
+  amounts = notes.amounts_at(hand.preview, gate, spot) else return
 
   <b class="amounts">
     if amounts.is_empty() { "none left" } else { {words.listed(amounts.map(it => "{it}"), "or")} }
@@ -67,7 +67,7 @@ view Amounts(gate: Size, spot: Spot) {
 view GateCell(cell: Cell, farmer: Farmer, turn: Turn?, stroke: Stroke?) {
   live flow = turn?.flow_at(cell.hour) else 0
   live hinted = tutor.mark_for(cell)
-  live mark: Mark? = if @hinted is none { hand.sheet.marks.get(cell) } else { @hinted }
+  live mark: Mark? = if @hinted is none { hand.preview.marks.get(cell) } else { @hinted }
   live span = stroke?.span(game.sheet)
 
   <div

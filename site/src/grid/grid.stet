@@ -25,7 +25,7 @@ pub view Grid() {
   >
     <Hours title="Gate" measure="share" tail={@gates_tail}/>
     for gate, farmer in game.village.farmers key gate {
-      <GateRow gate={gate} farmer={farmer} turn={hand.sheet.schedule[gate]}/>
+      <GateRow gate={gate} farmer={farmer} turn={hand.preview.schedule[gate]}/>
     }
     <Hours title="Reach" measure="holds" tail="leads to" has_switch/>
     // If the focused row is folded, the focus falls to this group, and the arrows go on from there.

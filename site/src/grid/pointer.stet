@@ -2,7 +2,7 @@
 import ../game
 import ../hand
 import ../moves
-import ../rules/sheets { Cell, Mark }
+import ../rules/sheets { Cell }
 import ./taps
 
 // The pointer that's making the stroke.
@@ -16,8 +16,8 @@ pub fn press(event: PointerEvent, cell: Cell) {
   if taps.gate_pressed(event, cell.gate) != cell.gate { return event.prevent_default() }
   @owner = event.id
   match event.button {
-    0 => hand.press(cell, cells_across(event), hand.pencil)
-    2 => hand.press(cell, cells_across(event), Mark.shut)
+    0 => hand.press(cell, cells_across(event), hand.tool)
+    2 => hand.press(cell, cells_across(event), :pencil(:shut))
     else => return
   }
 }

@@ -27,7 +27,7 @@ pub view ReachRow(reach: Size, capacity: Int) {
 }
 
 view ReachCell(spot: Spot) {
-  live water = waters.at(game.puzzle, hand.sheet.schedule, spot)
+  live water = waters.at(game.puzzle, hand.preview.schedule, spot)
 
   <div
     id={cursor.id_of(:reach(spot))}
@@ -45,7 +45,7 @@ view ReachCell(spot: Spot) {
   >
     <div class="layers">
       for gate in 0..game.village.farmers.size {
-        flow = game.village.flow_to(gate, hand.sheet.schedule, spot)
+        flow = game.village.flow_to(gate, hand.preview.schedule, spot)
         if flow > 0 {
           <div class="farmer-{gate}" style.height="{flow * 100 / @water.capacity}%"></div>
         }

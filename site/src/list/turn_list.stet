@@ -13,7 +13,7 @@ const list_id = "turn-list"
 pub fn count_id(gate: Size) -> HtmlName { "count-{gate}" }
 
 pub fn open_or_close(gate: Size) {
-  if hand.listed == gate { return close(gate) }
+  if hand.list_gate == gate { return close(gate) }
   hand.show_list(gate)
   Window.focus(list_id)
 }
@@ -57,7 +57,7 @@ pub view TurnList(gate: Size) {
   >
     <div class="title">
       <h2>"{@name}'s possible turns"</h2>
-      <p role="status">"{notes.turns_left(hand.sheet, gate).size} of {@possible.size} left"</p>
+      <p role="status">"{notes.turns_left(hand.preview, gate).size} of {@possible.size} left"</p>
       <button class="ghost icon small" aria-label="Close the list" on.click={close(gate)}>
         <Icon name={icons.x}/>
       </button>
@@ -95,8 +95,8 @@ view Flow(gate: Size, turns: List<Turn>) {
 }
 
 view Entry(gate: Size, turn: Turn) {
-  live standing = notes.standing(hand.sheet, gate, turn)
-  live is_drawn = hand.sheet.schedule[gate] == turn
+  live standing = notes.standing(hand.preview, gate, turn)
+  live is_drawn = hand.preview.schedule[gate] == turn
   live name = "{words.shape(turn)} from {words.time(turn.start)}"
 
   <li class="turn-{@standing.name}" class.drawn={@is_drawn}>

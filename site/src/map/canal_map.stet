@@ -25,7 +25,7 @@ fn reach_at(spot: Spot) -> Reach {
   Reach {
     number: spot.reach,
     curve: @curves[spot.reach],
-    water: waters.at(game.puzzle, hand.sheet.schedule, spot),
+    water: waters.at(game.puzzle, hand.preview.schedule, spot),
   }
 }
 

@@ -5,7 +5,7 @@ import ../rules/parcels
 import ./geometry { Curve, Point }
 
 pub view Gate(gate: Size, ditch: Curve) {
-  live is_open = hand.sheet.schedule[gate]?.covers(clock.hour) else false
+  live is_open = hand.preview.schedule[gate]?.covers(clock.hour) else false
 
   <path class="ditch" class.open={@is_open} d={ditch.path()}/>
   <g transform="translate({ditch.at(0.2).text()}) rotate({ditch.degrees()})">
@@ -24,7 +24,7 @@ pub view Gate(gate: Size, ditch: Curve) {
 // A field has a plant for each measure of its share, which comes up when that measure arrives.
 pub view Field(gate: Size, place: Point) {
   farmer = game.village.farmers[gate]
-  watered = hand.sheet.schedule[gate].map(turn => parcels.delivered(turn, clock.hour)) else 0
+  watered = hand.preview.schedule[gate].map(turn => parcels.delivered(turn, clock.hour)) else 0
 
   <g class="field farmer-{gate}" transform="translate({place.text()})">
     <rect class="soil" class.wet={watered > 0} x="-44" y="-30" width="88" height="62" rx="9"/>

@@ -7,8 +7,8 @@ import ./geometry { Curve, Point }
 
 data Traveler { parcel: Parcel, lead: Lead }
 
-live travelers = parcels.afloat(hand.sheet, clock.hour)
-  .map(parcel => Traveler { parcel, lead: parcel.lead(hand.sheet) })
+live travelers = parcels.afloat(hand.preview, clock.hour)
+  .map(parcel => Traveler { parcel, lead: parcel.lead(hand.preview) })
 
 pub view Parcels(reaches: List<Curve>, ditches: List<Curve>) {
   for traveler in @travelers key traveler.parcel {

@@ -6,7 +6,9 @@ import ./turns { Refusal, Turn }
 // How much of a turn's first and last cells stretches the turn, where the rest slides it.
 const handle_width = 0.4
 
-// A pencil with no mark rubs marks out.
+pub type Tool = water | pencil(Mark)
+
+// A pencil leaves its mark in each cell. With none, it rubs marks out.
 pub type Grip = stretch(anchor: Int) | slide(Turn) | pencil(Mark?)
 
 // A press that's let go without moving waits for a second one, at the turn's other end.
@@ -19,10 +21,10 @@ pub data Span { start: Int, hours: Int }
 spec fn Span.is_of(self, turn: Turn) -> Bool { @start == turn.start and @hours == turn.hours }
 
 // `across` is how far into the cell the press was, from 0 to 1.
-pub fn begin(sheet: Sheet, cell: Cell, across: F64, pencil: Mark?) -> Stroke {
-  grip: Grip = match pencil {
-    some(mark) => :pencil(if sheet.marks.get(cell) == mark { none } else { mark })
-    none => grip_at(sheet.schedule[cell.gate], cell.hour, across)
+pub fn begin(sheet: Sheet, cell: Cell, across: F64, tool: Tool) -> Stroke {
+  grip: Grip = match tool {
+    :pencil(mark) => :pencil(if sheet.marks.get(cell) == mark { none } else { mark })
+    :water => grip_at(sheet.schedule[cell.gate], cell.hour, across)
   }
 
   Stroke { gate: cell.gate, from: cell.hour, to: cell.hour, grip, stage: :pressed }

@@ -7,8 +7,8 @@ fn sample() -> Sheet {
   sheet
 }
 
-fn dragged(take sheet: Sheet, from: Int, across: F64, to: Int, pencil: Mark? = none) -> Sheet {
-  var stroke = begin(sheet, Cell { gate: 0, hour: from }, across, pencil)
+fn dragged(take sheet: Sheet, from: Int, across: F64, to: Int, tool: Tool = :water) -> Sheet {
+  var stroke = begin(sheet, Cell { gate: 0, hour: from }, across, tool)
   stroke.move_to(to)
   stroke.apply(edit sheet)
   sheet
@@ -32,11 +32,12 @@ test "a turn stretches by its ends, but only to a length that divides the share"
 }
 
 test "a pencil marks cells, and rubs them out if it starts on its own mark" {
-  marked = dragged(sample(), 2, 0.5, 5, pencil: Mark.shut)
+  marked = dragged(sample(), 2, 0.5, 5, tool: :pencil(:shut))
   expect marked.marks.size == 4 and marked.schedule == sample().schedule
-  expect dragged(marked, 3, 0.5, 6, pencil: Mark.shut).marks.keys() == [Cell { gate: 0, hour: 2 }]
+  expect dragged(marked, 3, 0.5, 6, tool: :pencil(:shut)).marks.keys()
+    == [Cell { gate: 0, hour: 2 }]
 }
 
 test "a first click previews nothing" {
-  expect begin(sample(), Cell { gate: 0, hour: 6 }, 0.5, none).preview(sample()) == sample()
+  expect begin(sample(), Cell { gate: 0, hour: 6 }, 0.5, :water).preview(sample()) == sample()
 }
