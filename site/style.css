@@ -15,7 +15,7 @@
 
 body { background: var(--paper) }
 
-/* A scroll bar that came and went with a spill's row would move the grid. */
+/* A scroll bar that came and went with a spill's row would move the grid (steady.stet). */
 html { overflow-y: scroll }
 
 /* White text can be read on each of these. Red is kept for spills. */

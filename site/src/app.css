@@ -25,7 +25,8 @@ main.short:has(.list-panel) { grid-template-areas: "list desk" "map desk" "map g
 .list-panel { grid-area: list }
 .desk { grid-area: desk; container-type: inline-size; padding: 0.75rem 1rem }
 
-/* The browser would scroll to keep the topmost words still, and so move the rows when those change. */
+/* The browser would scroll to keep the topmost words still, and so move the rows when those change
+   (steady.stet). */
 .desk > :global(*) { overflow-anchor: none }
 
 /* A tall grid is closed up to fit a laptop's 800 pixels, with three lines of remark above it and two

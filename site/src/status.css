@@ -1,4 +1,4 @@
-/* There's room for the longest remark, so that the grid doesn't move in the middle of a drag. */
+/* There's room for the longest remark, so that the grid doesn't move mid-turn (steady.stet). */
 .remark {
   --tone: #3d9cc0;
   display: flex;

@@ -1,4 +1,13 @@
-// Keeps what's being pressed where it is on the screen, while rows fold and sentences change.
+// Keeps what's being pressed where it is on the screen, as rule 10 asks.
+//
+// The styles keep everything above the farmers' rows from moving them:
+// - status.css keeps room for the longest remark, and app.css does for a tall grid's.
+// - toolbar.css fixes the tally's width.
+// - style.css always shows the scroll bar.
+// - app.css stops the browser from scrolling by itself when the desk's words change.
+//
+// Below those rows, reaches fold and the tracing sentence changes its lines. That changes the
+// page's length and can move an open list, and this file makes up for both.
 import page
 import ./hand
 
@@ -31,21 +40,29 @@ task close_gap {
   @list_gap = 0.0
 }
 
-// Call this before a change that may move the list. It's put back before the browser paints.
+// Puts the list back if a press has moved it, before the browser paints. The list calls this for
+// every press in it, so its buttons needn't. Their changes aren't drawn until all of the event's
+// handlers have run, so it's still in time to see where the list was.
 pub action hold_list() {
   skip if running
 
   before = page.rect(".list-panel") else return
+
+  // This draw shows what the press changed.
   await next_draw()
   (some(after), some(whole)) = (page.rect(".list-panel"), page.rect(".page")) else return
   if after.y == before.y { return }
 
-  // The page scrolls by whole pixels, and no higher than its top.
-  wanted = after.y - before.y - whole.y - @list_gap
-  top = max(0.0, wanted.ceil())
-  (@foot, @list_gap) = (top + F64(Window.size().1), top - wanted)
+  // How far the page would have to be scrolled for the list, with no gap, to be back where it was.
+  exact_scroll = after.y - before.y - whole.y - @list_gap
+
+  // The page scrolls by whole pixels, and no higher than its top. The gap makes up the rest.
+  scroll = max(0.0, exact_scroll.ceil())
+  (@foot, @list_gap) = (scroll + F64(Window.size().1), scroll - exact_scroll)
+
+  // This draw adds the gap, and makes the page long enough to scroll that far.
   await next_draw()
-  Window.scroll("html", whole_pixels(-whole.x), whole_pixels(top))
+  Window.scroll("html", whole_pixels(-whole.x), whole_pixels(scroll))
 }
 
 fn whole_pixels(length: F64) -> Int {

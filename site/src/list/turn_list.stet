@@ -30,16 +30,6 @@ fn end_trace() {
   hand.point_at(none)
 }
 
-fn draw(gate: Size, turn: Turn) {
-  steady.hold_list()
-  moves.draw(gate, turn)
-}
-
-fn set_crossed(gate: Size, turns: [Turn], is_crossed: Bool) {
-  steady.hold_list()
-  moves.set_crossed(gate, turns, is_crossed)
-}
-
 pub view TurnList(gate: Size) {
   live name = game.village.farmers[gate].name
   live possible = game.village.possible_turns(gate)
@@ -50,6 +40,7 @@ pub view TurnList(gate: Size) {
     aria-label="{@name}'s possible turns"
     tabindex="-1"
     on.mousedown={end_trace()}
+    on.click={steady.hold_list()}
     on.keydown.escape={
       event.stop_propagation()
       close(gate)
@@ -83,7 +74,7 @@ view Flow(gate: Size, turns: List<Turn>) {
       <button
         class="link"
         aria-label="{deed(@is_crossed)} all {@shape}"
-        on.click={set_crossed(gate, turns, not @is_crossed)}
+        on.click={moves.set_crossed(gate, turns, not @is_crossed)}
       >
         "{deed(@is_crossed)} all"
       </button>
@@ -104,7 +95,7 @@ view Entry(gate: Size, turn: Turn) {
       class="plain start"
       aria-label="{deed(@standing == :crossed)} {@name}"
       aria-description={described(@standing)}
-      on.click={set_crossed(gate, [turn], @standing != :crossed)}
+      on.click={moves.set_crossed(gate, [turn], @standing != :crossed)}
     >
       {words.time(turn.start)}
     </button>
@@ -112,7 +103,7 @@ view Entry(gate: Size, turn: Turn) {
       class="plain draw"
       aria-label="Draw {@name}"
       aria-current={@is_drawn}
-      on.click={draw(gate, turn)}
+      on.click={moves.draw(gate, turn)}
     >
       <Icon name={icons.droplet}/>
     </button>
