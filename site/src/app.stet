@@ -9,9 +9,19 @@ import ./list/turn_list { TurnList }
 import ./map/canal_map { CanalMap }
 import ./map/timeline { Timeline }
 import ./picker { Picker }
+import ./rules/puzzles { Level }
 import ./status { Status }
 import ./steady
 import ./toolbar { Toolbar }
+
+// This is all that the styles know of a puzzle's size. A short grid has the rules beneath it, a
+// crowded one has smaller cells, and a tall one is closed up further to fit a laptop.
+table size_classes(level: Level) -> Literal {
+  :spring  => "short"
+  :hamlet  => ""
+  :village => "crowded"
+  :valley  => "crowded tall"
+}
 
 view Page() {
   <div
@@ -27,11 +37,7 @@ view Page() {
       <Picker/>
       <Controls/>
     </header>
-    <main
-      key={game.id}
-      class.short={game.id.level == :spring}
-      class.tall={game.id.level == :valley}
-    >
+    <main key={game.id} class={size_classes(game.id.level)}>
       <section class="panel map" aria-label="The canal">
         <CanalMap/>
         <Timeline/>

@@ -9,7 +9,8 @@
   -webkit-user-select: none;
 }
 
-.crowded { --gate-height: 2.05rem; --reach-height: 2rem }
+/* :where lets a phone's heights, below, override these. */
+:global(:where(.crowded)) .hours-grid { --gate-height: 2.05rem; --reach-height: 2rem }
 
 .hours-grid :global(.line) {
   display: grid;
@@ -42,7 +43,7 @@ small { color: inherit; font-size: 0.7rem; font-weight: 400 }
 }
 
 @container (max-width: 46rem) {
-  .crowded .hour small { display: none }
+  :global(.crowded) .hour small { display: none }
 }
 
 @container (max-width: 38rem) {

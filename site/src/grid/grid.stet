@@ -15,7 +15,6 @@ pub view Grid() {
 
   <div
     class="hours-grid"
-    class.crowded={game.village.farmers.size > 4}
     role="grid"
     aria-label="Schedule"
     style.--hours={game.village.day}
