@@ -1,11 +1,23 @@
 // Tests of the page as a whole, and above all that it fits the window.
 import test_tabs { BrowserTab, css, open_tab }
-import ./testing/playing { amounts, cell, open_list, reach_rows, remark }
+import ./testing/playing { amounts, cell, open_list, pick, reach_rows, remark }
 import ./testing/saves { store, ticks_up_to }
 import ./testing/scenes { Scene }
 import ./testing/windows { Pointer, open_window, press }
 
 with test_tabs
+
+test "README.md's example solves Spring 1, for the reasons that it gives" {
+  tab = open_tab("/?canal=spring-1")
+  pick(tab, "Amina", 9, 13)
+  expect tab.texts(css(".sum span")) == ["2 × 5h"]
+  pick(tab, "Leila", 9, 10)
+  pick(tab, "Idris", 9, 10)
+  expect remark(tab).starts_with("Reach A spills")
+  pick(tab, "Idris", 10, 11)
+  expect remark(tab)
+    == "Every field has its share, and every gauge agrees. The schedule is rebuilt!"
+}
 
 test "the largest canal fits a phone" {
   tab = open_window(:mouse, 360, 740)

@@ -1,5 +1,5 @@
-// The browser gives a tap to the nearest control, even one in the next farmer's row. This finds the
-// row that the finger was really in. `given` is the gate whose control got the event.
+// The browser gives a tap to the nearest control, even one in the next farmer's row. This keeps
+// rule 10 by finding the row that the finger was really in. `given` is the gate that got the event.
 import page
 import ../game
 
